@@ -3,4 +3,9 @@ pub table Refusal | message: Str {
   bulb_is_gone    | "That bulb isn't in your garden any more."
   not_leased      | "You haven't leased that bed yet."
   too_light       | "That bulb hasn't stored enough weight to divide."
+  not_spring      | "That has to wait for spring."
+  not_autumn      | "That has to wait until the bulbs are lifted."
+  not_in_flower   | "That tulip isn't in flower."
+  too_poor        | "Your purse won't stretch to that."
+  already_leased  | "That bed is already yours."
 }

@@ -1,0 +1,77 @@
+import json
+import ./refusal { Refusal }
+
+// These are the ids of some of the first garden's bulbs.
+const small_broken = 0
+const large_broken = 1
+const beside_broken = 2
+const too_small = 6
+
+fn first_autumn(luck: Int = 1) -> Game {
+  var game = Game(luck)
+  game.lift()
+  game
+}
+
+test "the game opens in flower, with each bloom already painted" {
+  game = Game(1)
+  expect game.catalog.blooms.map(bloom => bloom.price) == [492, 492, 16, 30, 22, 225, 22, 15]
+  expect game.purse() == 60
+}
+
+test "a flower is sold once, and its twin then fetches less" {
+  var game = Game(1)
+  expect game.sell(small_broken) == 492
+  expect game.sell(small_broken) fails Refusal.bulb_is_gone
+  expect game.sell(large_broken) == 328
+  expect game.sell(too_small) fails Refusal.not_in_flower
+  expect game.purse() == 880 and game.catalog.blooms.size == 8
+}
+
+test "each move has its season" {
+  var spring = Game(1), autumn = first_autumn()
+  expect spring.divide(large_broken) fails Refusal.not_autumn
+  expect spring.move(large_broken, 3) fails Refusal.not_autumn
+  expect spring.compost(large_broken) fails Refusal.not_autumn
+  expect spring.wait_for_spring() fails Refusal.not_autumn
+  expect autumn.sell(large_broken) fails Refusal.not_in_flower
+  expect autumn.lift() fails Refusal.not_spring
+}
+
+test "the canal bed is leased once, by someone who can pay" {
+  var game = Game(1)
+  _ = game.sell(small_broken)
+  expect game.lease_canal_bed() fails Refusal.too_poor
+  _ = game.sell(large_broken)
+  game.lease_canal_bed()
+  expect game.lease_canal_bed() fails Refusal.already_leased
+  expect game.purse() == 80
+}
+
+test "a bulb sickens about as often as its risk says, and the journal tells of it" {
+  expect first_autumn().garden.risk(2) == 60
+  var breaks = 0
+  for luck in 0..500 {
+    var game = first_autumn(luck: luck)
+    game.wait_for_spring()
+    is_sick = game.garden.tulip(beside_broken).bulb.is_sick()
+    expect is_sick == game.journal.any(entry => entry.event == :broke(beside_broken, 1))
+    if is_sick { breaks += 1 }
+  }
+
+  expect 270 < breaks < 330
+}
+
+test "the broken bulbs wither in time, and their blooms stay in the catalog" {
+  var game = Game(1)
+  first_blooms = copy game.catalog.blooms
+  for _ in 0..8 {
+    game.lift()
+    game.wait_for_spring()
+  }
+
+  expect not game.garden.tulips.has(small_broken) and not game.garden.tulips.has(large_broken)
+  expect game.journal.count(entry => entry.event == :withered(0)) == 2
+  expect game.catalog.blooms[..8] == first_blooms[..]
+  expect json.try_decode<Game>(json.encode(game)) == game
+}

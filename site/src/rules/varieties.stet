@@ -1,0 +1,28 @@
+// A variety is one bulb and all its daughters. Each seedling begins a new one.
+import json { Json }
+
+pub type Name = Text where 1 <= it.char_count() <= 24
+
+pub type Origin = inherited
+
+pub data Variety { name: Name, origin: Origin }
+
+pub Variety is Json
+
+// Florists and towns whose names were given to tulips.
+const names: List<Text> = [
+  "Gouda", "Liefkens", "Brabanson", "van der Eyck", "Catelijn", "Bolwerk", "Coornhart",
+  "Pottebacker", "Oudenaerde", "Schrijver", "Rotgans", "van Enkhuizen", "Anvers", "Tourlon",
+  "Marrel", "Leyster", "Delft", "Winkel", "Verijck", "Otto", "Nieuwburger", "Jacot", "Fama",
+  "Zomerschoon", "Bellaert", "van Hoorn", "Spinnekop", "Duc van Tol", "Morillon", "Clusius",
+  "Lacquer", "Meerman", "de Goyer", "Alkmaar", "Ruysch", "Bosschaert", "van Rijn", "Sweerts",
+  "Merian", "Vianen",
+]
+
+// Once the names run out, they're used again with a number.
+pub fn usual_name(variety: Size) -> Name {
+  (round, name) = (variety / names.size + 1, names[variety % names.size])
+  Name(if round == 1 { name } else { "{name} {round}" })
+}
+
+expect usual_name(0) == "Gouda" and usual_name(39) == "Vianen" and usual_name(41) == "Liefkens 2"
