@@ -1,15 +1,18 @@
-// A whole game, and every move that can be made in it. Flowers are sold in spring, and bulbs are
-// divided and moved in autumn.
+// A whole game, and every move that can be made in it. Flowers are sold or left to seed in spring,
+// and bulbs are divided and moved in autumn.
 import json { Json }
 import random
 import ./beds { Plot }
+import ./bulb { Bulb }
 import ./catalog { Bloom, Catalog }
 import ./garden { Garden, Roll, Tulip }
+import ./genes
 import ./inheritance
 import ./journal { Entry, Event, Season }
 import ./market { Guilders, Ledger, Sale }
+import ./nursery { Nursery, Tray }
 import ./refusal { Refusal }
-import ./varieties { Variety }
+import ./varieties { Origin, Variety }
 
 pub const first_year = 1623
 pub const first_purse = 60
@@ -22,6 +25,7 @@ pub type Game {
   pub readonly season: Season = :spring,
   pub readonly garden: Garden,
   pub readonly varieties: List<Variety>,
+  pub readonly nursery: Nursery = Nursery(),
   pub readonly catalog: Catalog = Catalog(),
   pub readonly ledger: Ledger = Ledger(),
   pub readonly journal: List<Entry> = [],
@@ -63,9 +67,23 @@ pub fn Game.sell(edit self, id: Int) -> Guilders {
       and result == market.price(tulip.bulb.look(), (old @ledger).sold_like(tulip.bulb.look()))
   }
 
-  bulb = @flower(id).bulb
+  bulb = @free_flower(id).bulb
   @garden.remove(id)
   @ledger.sell(@year, id, bulb.variety, bulb.look())
+}
+
+// Sows a pod from one flower, with the pollen of another or its own. The mother can't then be sold.
+pub fn Game.sow(edit self, mother_id: Int, father_id: Int) {
+  claim if fails { identical(self, old self) }
+  claim if succeeds { @nursery.trays.last()?.sown == some(@year) }
+
+  mother = @free_flower(mother_id).bulb
+  father = @flower(father_id).bulb
+  var dice = @dice(:seeds, mother_id)
+  seeds =
+    List.filled_by(nursery.seeds_per_pod, _ => genes.cross(mother.genes, father.genes, edit dice))
+  @nursery.sow(Tray { mother: mother.variety, father: father.variety, sown: @year, seeds })
+  @garden.leave_to_seed(mother_id)
 }
 
 // Returns the daughter's id.
@@ -102,11 +120,26 @@ pub fn Game.lease_canal_bed(edit self) {
 
 // Ends the spring.
 pub fn Game.lift(edit self) {
+  // The bulbs that appear now are seedlings, and none of them is sick, whatever its parents were.
+  claim every id, tulip in @garden.tulips {
+    (old @garden).tulips.has(id) or not tulip.bulb.is_sick()
+  }
+
   @check_spring()
   before = copy @garden
   @season = :autumn
   @garden.lift()
-  @note_all(withered(before, @garden))
+  @note_all(journal.withered(before, @garden))
+  for (origin, seed) in @nursery.take_ready(@year + 1).flat_map(tray => tray.seedlings()) {
+    invariant garden.keeps_lineage(@garden, before) and @garden.next_id >= before.next_id
+    invariant every id, tulip in @garden.tulips {
+      before.tulips.has(id) or not tulip.bulb.is_sick()
+    }
+
+    variety = @add_variety(origin)
+    _ = @garden.shelve(Bulb.from_seed(variety, seed))
+    @note(:left_nursery(variety))
+  }
 }
 
 // Ends the autumn.
@@ -124,7 +157,8 @@ pub fn Game.wait_for_spring(edit self) {
   @season = :spring
   var dice = @dice(:aphids)
   @garden.spread_sickness(List.filled_by(beds.plot_count, _ => Roll(dice.below(100))))
-  @note_all(newly_broken(before, @garden))
+  @note_all(journal.newly_broken(before, @garden))
+  @note_all(@first_flowerings())
   @paint_blooms()
 }
 
@@ -138,19 +172,34 @@ fn Game.bloom_of(self, id: Int, tulip: Tulip) -> Bloom {
   Bloom { year: @year, bulb: id, variety: tulip.bulb.variety, look, price: @ledger.offer(look) }
 }
 
-fn withered(before: Garden, after: Garden) -> List<Event> {
-  gone = before.tulips.filter((id, _) => not after.tulips.has(id))
-  gone.map((_, tulip) => Event.withered(tulip.bulb.variety))
+// The seedlings that are about to be painted for the first time.
+fn Game.first_flowerings(self) -> List<Event> {
+  debuts = @garden.tulips.filter(
+    (_, tulip) => tulip.will_flower() and @is_unseen_seedling(tulip.bulb.variety)
+  )
+  debuts.map((id, tulip) => Event.first_flowered(id, tulip.bulb.variety))
 }
 
-fn newly_broken(before: Garden, after: Garden) -> List<Event> {
-  changed = after.tulips.filter((id, tulip) => before.tulips.get(id) != tulip)
-  changed.map((id, tulip) => Event.broke(id, tulip.bulb.variety))
+pub fn Game.is_unseen_seedling(self, variety: Int) -> Bool {
+  @varieties[variety].origin is :raised(_, _, _)
+    and not @catalog.blooms.any(bloom => bloom.variety == variety)
+}
+
+fn Game.add_variety(edit self, origin: Origin) -> Int {
+  number = @varieties.size
+  @varieties.push(Variety { name: varieties.usual_name(number), origin })
+  number
 }
 
 fn Game.flower(self, id: Int) -> Tulip {
   tulip = @garden.tulip(id)
   if not @is_in_flower(tulip) { fail Refusal.not_in_flower }
+  tulip
+}
+
+fn Game.free_flower(self, id: Int) -> Tulip {
+  tulip = @flower(id)
+  if tulip.is_seeding { fail Refusal.is_seeding }
   tulip
 }
 
@@ -174,6 +223,8 @@ fn Game.note_all(edit self, events: [Event]) {
 }
 
 // Each kind of luck has its own dice for each year, so one doesn't disturb another.
-type Chance = aphids
+type Chance = aphids | seeds
 
-fn Game.dice(self, chance: Chance) -> random.Rng { random.stream(@luck, @year * 100 + Int(chance)) }
+fn Game.dice(self, chance: Chance, bulb: Int = 0) -> random.Rng {
+  random.stream(@luck, (bulb * 10_000 + @year) * 10 + Int(chance))
+}

@@ -75,3 +75,41 @@ test "the broken bulbs wither in time, and their blooms stay in the catalog" {
   expect game.catalog.blooms[..8] == first_blooms[..]
   expect json.try_decode<Game>(json.encode(game)) == game
 }
+
+test "seed from two broken parents is clean, and first flowers after three years" {
+  var game = Game(1)
+  game.sow(large_broken, small_broken)
+  for _ in 0..2 {
+    game.lift()
+    expect game.garden.next_id == 9
+    game.wait_for_spring()
+  }
+
+  game.lift()
+  expect game.nursery.trays.is_empty() and game.garden.next_id == 12
+  for id in 9..12 {
+    seedling = game.garden.tulip(id).bulb
+    expect seedling.health == :clean and seedling.genes.streak == :flamed
+    expect game.varieties[seedling.variety].origin == :raised(0, 0, 1623)
+  }
+
+  game.move(9, 11)
+  game.wait_for_spring()
+  expect game.year == 1626 and game.catalog.blooms.last()?.bulb == 9
+  expect game.journal
+      .filter(entry => entry.event is :first_flowered(_, _))
+      .map(entry => entry.event)
+    == [:first_flowered(9, 5)]
+}
+
+test "a flower that's left to seed can give pollen, but can't be sold or sown again" {
+  var game = Game(1)
+  game.sow(large_broken, beside_broken)
+  expect game.sell(large_broken) fails Refusal.is_seeding
+  expect game.sow(large_broken, large_broken) fails Refusal.is_seeding
+  expect game.sow(small_broken, too_small) fails Refusal.not_in_flower
+  game.sow(small_broken, large_broken)
+  game.sow(3, 3)
+  expect game.sow(4, 4) fails Refusal.no_free_tray
+  expect game.sell(beside_broken) == 16
+}

@@ -8,4 +8,6 @@ pub table Refusal | message: Str {
   not_in_flower   | "That tulip isn't in flower."
   too_poor        | "Your purse won't stretch to that."
   already_leased  | "That bed is already yours."
+  no_free_tray    | "Every seed tray is in use."
+  is_seeding      | "That flower has been left to seed."
 }

@@ -3,7 +3,7 @@ import json { Json }
 
 pub type Name = Text where 1 <= it.char_count() <= 24
 
-pub type Origin = inherited
+pub type Origin = inherited | raised(mother: Int, father: Int, sown: Int)
 
 pub data Variety { name: Name, origin: Origin }
 
