@@ -1,17 +1,18 @@
+// The Broken Tulip, a game about tulips whose finest flames come from a sickness.
+import widgets/toasts
 import ./paint/tulip
-import ./rules/game { Game }
+import ./play
+import ./views/beds
+import ./words
 
 view Page() {
-  <main>
-    <h1>"The Broken Tulip"</h1>
+  <div class="game light">
+    <header class="masthead">
+      <h1>"The Broken Tulip"</h1>
+      <p class="purse">"Purse " <b id="purse">{words.money(play.current.purse())}</b></p>
+    </header>
+    <main class="garden"><beds.Scene/></main>
     <tulip.Pigments/>
-    for bloom in Game(0).catalog.blooms key bloom.bulb {
-      <tulip.Plant
-        look={bloom.look}
-        is_sick={bloom.look.is_broken()}
-        hand={tulip.hand_for(bloom.bulb, bloom.year)}
-        stem={1500}
-      />
-    }
-  </main>
+    <toasts.ToastList/>
+  </div>
 }

@@ -1,7 +1,42 @@
-import test_tabs { css, open_tab }
+import test_tabs { css, open_tab, wait }
+import ./helpers { text_of, turn_season }
 
-test "the first spring's blooms are painted, and only the sick ones have streaks" with test_tabs {
+with test_tabs
+
+test "the first spring shows each flower's price, and only the sick ones have streaks" {
   tab = open_tab("/")
-  expect tab.count(css(".flower")) == 8
-  expect tab.count(css(".flower[data-streak]")) == 3
+  expect tab.texts(css(".plot b"))
+    == ["ƒ492", "ƒ492", "ƒ16", "ƒ30", "ƒ22", "ƒ225", "leaves", "ƒ22", "ƒ15"]
+  expect tab.count(css(".plot .flower")) == 8 and tab.count(css(".plot [data-streak]")) == 3
+  expect tab.count(
+    css(
+      "#plot-6 [data-color=scarlet][data-ground=yellow][data-form=pointed][data-streak=feathered]"
+    )
+  ) == 1
+  expect text_of(tab, "#purse") == "ƒ60"
+}
+
+test "autumn shows each bulb's weight, and the risk to each plot that isn't sick already" {
+  tab = open_tab("/")
+  turn_season(tab)
+  expect tab.texts(css(".plot b")).join(", ")
+    == "125 az, 250 az, 265 az, 240 az, 280 az, 135 az, 165 az, 205 az, 190 az"
+  expect text_of(tab, "#plot-2 .risk") == "60% risk" and text_of(tab, "#plot-7 .risk") == "85% risk"
+  expect tab.count(css("#plot-1 .risk, #plot-4 .risk")) == 0
+}
+
+test "a double click turns only one season" {
+  tab = open_tab("/")
+  tab.double_click("Lift the bulbs")
+  wait(1s)
+  expect text_of(tab, ".sky h2") == "Autumn 1623"
+}
+
+test "the game is kept over a reload, and shared with a second tab" {
+  (first, second) = (open_tab("/"), open_tab("/"))
+  turn_season(first)
+  turn_season(second)
+  first.reload()
+  expect text_of(first, ".sky h2") == "Spring 1624"
+  expect first.texts(css(".plot")) == second.texts(css(".plot"))
 }

@@ -6,7 +6,7 @@ import ./beds { Plot }
 import ./bulb { Bulb }
 import ./catalog { Bloom, Catalog }
 import ./garden { Garden, Roll, Tulip }
-import ./genes
+import ./genes { Look }
 import ./inheritance
 import ./journal { Entry, Event, Season }
 import ./market { Guilders, Ledger, Sale }
@@ -53,6 +53,11 @@ pub fn Game.new(luck: Int) -> Game {
 pub fn Game.purse(self) -> Int { first_purse + @ledger.takings() - @spent }
 
 pub fn Game.is_in_flower(self, tulip: Tulip) -> Bool { @season == :spring and tulip.will_flower() }
+
+// How a bulb will flower, if the gardener has any way of knowing.
+pub fn Game.known_look(self, bulb: Bulb) -> Look? {
+  if @catalog.has_plate(bulb.variety, bulb.look()) { bulb.look() } else { none }
+}
 
 // Sells a flower, and the bulb under it.
 pub fn Game.sell(edit self, id: Int) -> Guilders {

@@ -1,0 +1,99 @@
+// The garden itself. In spring it shows flowers and their prices, and in autumn bulbs and their
+// weights.
+import icons { Icon }
+import ../paint/bulb as bulb_paint
+import ../paint/town
+import ../paint/tulip as tulip_paint
+import ../play
+import ../rules/beds { Bed, Plot }
+import ../rules/garden { Tulip }
+import ../words
+
+pub view Scene() {
+  <section class="scene" data-season={play.current.season} aria-label="The garden">
+    <header class="sky">
+      <town.Skyline/>
+      <h2>"{play.current.season.label} {play.current.year}"</h2>
+      <button class="primary" on.click={play.turn_season()}>
+        if play.is_spring { "Lift the bulbs" } else { "Wait for spring" }
+        <Icon name={icons.arrow_right}/>
+      </button>
+    </header>
+    <div class="grounds">
+      for bed in Bed.all { <BedRow bed={bed}/> }
+    </div>
+  </section>
+}
+
+view BedRow(bed: Bed) {
+  <div class="bed" role="group" aria-label={bed.label}>
+    <h3>
+      {bed.label}
+      if bed.richness > 0 { <small>" · soil adds {bed.richness} azen"</small> }
+    </h3>
+    <div class="plots">
+      for plot in bed.plots() { <PlotButton plot={plot}/> }
+    </div>
+  </div>
+}
+
+view PlotButton(plot: Plot) {
+  live occupant = play.current.garden.occupant(plot)
+  live tulip = if @occupant is some(id) { play.current.garden.tulips.get(id) } else { none }
+  live risk = play.current.garden.risk(plot)
+  live is_at_risk = not play.is_spring and @risk > 0 and @tulip?.bulb.is_sick() != true
+
+  <button id="plot-{plot}" class="plain plot" class.at-risk={@is_at_risk}>
+    <span class="sr-only">"Plot {plot + 1}"</span>
+    if @occupant is some(id) and @tulip is some(tulip) {
+      if play.is_spring {
+        <Growing id={id} tulip={tulip}/>
+      } else {
+        <Lifted id={id} tulip={tulip}/>
+      }
+    }
+    if @is_at_risk {
+      <span class="risk">
+        <Icon name={icons.bug}/>"{@risk}%"<span class="sr-only">" risk"</span>
+      </span>
+    }
+  </button>
+}
+
+view Growing(id: Int, tulip: Tulip) {
+  live look = if tulip.will_flower() { some(tulip.bulb.look()) } else { none }
+
+  <span class="picture">
+    <tulip_paint.Plant
+      look={@look}
+      is_sick={tulip.bulb.is_sick()}
+      hand={tulip_paint.hand_for(id, play.current.year)}
+      stem={520}
+    />
+  </span>
+  <span class="tag" class.broken={tulip.bulb.is_sick()}>
+    <span class="name">{play.current.varieties[tulip.bulb.variety].name}</span>
+    <b>
+      if @look is some(look) { {words.money(play.current.ledger.offer(look))} } else { "leaves" }
+    </b>
+  </span>
+}
+
+// A bulb, with a picture of its flower if that's known.
+pub view Lifted(id: Int, tulip: Tulip) {
+  <span class="picture">
+    <span class="lifted"><bulb_paint.Drawing bulb={tulip.bulb}/></span>
+    <span class="likeness">
+      if play.current.known_look(tulip.bulb) is some(look) {
+        <tulip_paint.Head look={look} hand={id}/>
+      } else {
+        "?"
+      }
+    </span>
+  </span>
+  <span class="tag" class.broken={tulip.bulb.is_sick()}>
+    <span class="name">{play.current.varieties[tulip.bulb.variety].name}</span>
+    <b>"{tulip.bulb.weight} az"</b>
+    if tulip.bulb.is_sick() { <span class="sr-only">"sick"</span> }
+  </span>
+}

@@ -1,0 +1,34 @@
+// How the page names and describes things.
+import ./rules/bulb { Bulb }
+import ./rules/game { Game }
+import ./rules/genes { Look }
+
+pub fn money(guilders: Int) -> Text { "ƒ{guilders.with_commas()}" }
+
+// Florists gave their broken tulips a rank, as in "Generael Gouda".
+pub fn title(game: Game, variety: Int, look: Look?) -> Text {
+  name = game.varieties[variety].name
+  if look?.streak is some(streak) { "{streak.title} {name}" } else { name }
+}
+
+// A bulb's rank would give away its streak, so it has none until that's been seen.
+pub fn bulb_title(game: Game, bulb: Bulb) -> Text {
+  title(game, bulb.variety, game.known_look(bulb))
+}
+
+pub fn describe(look: Look) -> Text {
+  shape = if look.form == :cup { "cupped" } else { look.form.name }
+  match look.streak {
+    none => "Plain {look.color.name} with a {look.ground.name} base, {shape} petals"
+    some(streak) =>
+      "{capitalized(streak.name)} {look.color.name} on {look.ground.name}, {shape} petals"
+  }
+}
+
+pub fn capitalized(word: Str) -> Text { word[..1].upper_ascii() + word[1..] }
+
+expect describe(Look { color: :plum, ground: :white, form: :cup })
+  == "Plain plum with a white base, cupped petals"
+
+expect describe(Look { color: :rose, ground: :yellow, form: :parrot, streak: :flamed })
+  == "Flamed rose on yellow, parrot petals"
