@@ -12,16 +12,27 @@
   --madder: #9a1f35;
   --gold: #e5c069;
   --leaf: #3f6636;
-  --plot-height: clamp(6.6rem, (100vh - 27.5rem) / 3, 11rem);
+  --plot-height: clamp(6.6rem, (100vh - 28.5rem) / 3, 11rem);
   --radius: 5px;
   --font-size: 16px;
   --font-sans: "Iowan Old Style", "Palatino Linotype", Palatino, Georgia, "Liberation Serif", serif;
   --font-heading: var(--font-sans);
-  background: var(--desk);
 }
 
-body { background: none }
-.game { min-height: 100dvh; color: var(--ink); --popover: var(--paper); --card: var(--paper) }
+h1, h2, h3, p, ul, ol, dl, dd, figure { margin: 0 }
+
+.game {
+  --popover: var(--paper);
+  --card: var(--paper);
+  --background: var(--paper);
+  --muted: #f4ebd3;
+  --secondary: #eadcba;
+  --accent: #dfcea5;
+  --border: var(--rule);
+  min-height: 100dvh;
+  background: var(--desk);
+  color: var(--ink);
+}
 
 .masthead {
   display: flex;
@@ -38,3 +49,15 @@ body { background: none }
 .purse b { color: var(--gold); font-size: 1.4rem; font-variant: normal }
 
 main { max-width: 90rem; margin-inline: auto; padding: 0.8rem 1rem }
+
+.garden { display: grid; grid-template-columns: minmax(0, 1fr) 22rem; gap: 0.8rem; align-items: start }
+.outdoors { display: grid; grid-template-columns: minmax(0, 1fr); gap: 0.6rem }
+
+.panel { padding: 0.4rem 0.8rem 0.6rem; border: 1px solid var(--rule); border-radius: var(--radius); background: var(--paper) }
+.panel > h2 { margin-bottom: 0.3rem; font-size: 1rem; font-variant: small-caps; letter-spacing: 0.04em }
+.aside { color: var(--faded-ink); font-size: 0.92rem; font-style: italic }
+
+@media (width < 960px) {
+  main { padding: 0.5rem }
+  .garden { grid-template-columns: minmax(0, 1fr) }
+}

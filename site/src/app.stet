@@ -3,6 +3,7 @@ import widgets/toasts
 import ./paint/tulip
 import ./play
 import ./views/beds
+import ./views/card
 import ./words
 
 view Page() {
@@ -11,7 +12,12 @@ view Page() {
       <h1>"The Broken Tulip"</h1>
       <p class="purse">"Purse " <b id="purse">{words.money(play.current.purse())}</b></p>
     </header>
-    <main class="garden"><beds.Scene/></main>
+    <main class="garden" on.keydown.escape={card.close()}>
+      <div class="outdoors"><beds.Scene/><beds.Shelf/></div>
+      if play.chosen is some(id) and play.chosen_tulip is some(tulip) {
+        <card.Card key={id} id={id} tulip={tulip}/>
+      }
+    </main>
     <tulip.Pigments/>
     <toasts.ToastList/>
   </div>

@@ -2,8 +2,11 @@
 // through the functions here.
 import storage
 import widgets/toasts
+import ./rules/beds { Plot }
 import ./rules/game { Game }
+import ./rules/garden { Tulip }
 import ./rules/refusal { Refusal }
+import ./words
 
 var first_luck = Random.below(1_000_000_000)
 
@@ -12,9 +15,20 @@ live saved = storage.slot("game", Game(@first_luck))
 pub live current = @saved.value
 pub live is_spring = @current.season == :spring
 
+// The id of the tulip that the player has picked out. Another tab may since have sold it.
+pub var chosen: Int? = none
+
+pub live chosen_tulip: Tulip? = if @chosen is some(id) {
+  @current.garden.tulips.get(id)
+} else {
+  none
+}
+
+pub fn choose(id: Int?) { @chosen = id }
+
 // Makes a move, or says why it can't be made and returns none.
-fn attempt<R: Owned>(move: pure fn(edit Game) -> R fails Refusal) -> R? {
-  @saved.change(move) catch refusal {
+fn attempt<R: Owned>(change: pure fn(edit Game) -> R fails Refusal) -> R? {
+  @saved.change(change) catch refusal {
     toasts.show(refusal.message, kind: :warning)
     return none
   }
@@ -24,6 +38,24 @@ fn attempt<R: Owned>(move: pure fn(edit Game) -> R fails Refusal) -> R? {
 pub action turn_season() {
   skip if running
 
+  choose(none)
   _ = if @is_spring { attempt(it => it.lift()) } else { attempt(it => it.wait_for_spring()) }
   await sleep(700ms)
 }
+
+pub fn sell(id: Int) {
+  price = attempt(it => it.sell(id)) else return
+  choose(none)
+  toasts.show("Sold for {words.money(price)}.", kind: :success)
+}
+
+// The daughter is left in hand, ready to plant.
+pub fn divide(id: Int) { choose(attempt(it => it.divide(id)) else return) }
+
+pub fn move(id: Int, to: Plot?) {
+  if attempt(it => it.move(id, to)) is not none { choose(none) }
+}
+
+pub fn compost(id: Int) { _ = attempt(it => it.compost(id)) }
+
+pub fn lease_canal_bed() { _ = attempt(it => it.lease_canal_bed()) }

@@ -32,3 +32,12 @@ expect describe(Look { color: :plum, ground: :white, form: :cup })
 
 expect describe(Look { color: :rose, ground: :yellow, form: :parrot, streak: :flamed })
   == "Flamed rose on yellow, parrot petals"
+
+// What buyers would pay for a look, and why.
+pub fn demand(game: Game, look: Look) -> Text {
+  offer = money(game.ledger.offer(look))
+  match game.ledger.sold_like(look) {
+    0 => "{offer}. You've sold none like it."
+    sold => "{offer}, since you've sold {sold} like it."
+  }
+}

@@ -5,4 +5,4 @@
 .flesh { fill: #f8e8c4; opacity: 0.8 }
 .blemish { fill: #8c1c33; opacity: 0.8 }
 .grain { fill: none; stroke: #6d3c18; stroke-width: 0.8; opacity: 0.55 }
-.roots { fill: none; stroke: #dcc7a0; stroke-width: 1.3; stroke-linecap: round }
+.roots { fill: none; stroke: #c9ae7e; stroke-width: 1.3; stroke-linecap: round }

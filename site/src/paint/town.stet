@@ -27,6 +27,7 @@ pub view Skyline() {
       class="far"
       d="M420 130V84L432 62H478V46H481V32H484V22Q480 17 487 12V2H489V12Q496 17 492 22V32H495V46H498V62H544L558 84V130Z"
     />
+    for x in [440, 462, 484, 506, 528] { <path class="windows" d="M{x} 118V96q4-10 8 0V118Z"/> }
     <g transform="translate(722 130)">
       <path class="far" d="M-20 0L-10-62Q0-76 10-62L20 0Z"/>
       <g transform="translate(0 -64)">

@@ -19,6 +19,17 @@ pub fn Tulip.lifted(self) -> Tulip? {
   Tulip { bulb: try @bulb.after_year(@keeping()), plot: @plot }
 }
 
+// How many more liftings a sick tulip will live through if it stays where it is.
+pub fn Tulip.liftings_left(self) -> Int {
+  require @bulb.is_sick()
+
+  var later = copy self, liftings = 0
+  loop {
+    later = later.lifted() else return liftings
+    liftings += 1
+  }
+}
+
 pub type Garden {
   pub readonly tulips: Map<Int, Tulip> = Map(),
   pub readonly next_id: Int = 0,
@@ -64,6 +75,8 @@ pub fn Garden.occupant(self, plot: Plot) -> Int? {
 
   none
 }
+
+pub fn Garden.shelf(self) -> Map<Int, Tulip> { @tulips.filter((_, tulip) => tulip.plot is none) }
 
 pub fn Garden.lease_canal_bed(edit self) { @has_canal_bed = true }
 

@@ -75,10 +75,12 @@
   background: #0003;
 }
 .plot:hover { background: #ffffff14 }
+.plot[aria-pressed=true] { background: #ffe9a833; box-shadow: inset 0 0 0 2px var(--gold) }
+.plot:focus-visible { outline: 2px solid #fff; outline-offset: -4px }
 .plot.at-risk { background: radial-gradient(closest-side, #d8453a55, transparent) }
 
 .picture { position: relative; flex: 1; width: 100%; min-height: 0 }
-.picture :global(.plant) { position: absolute; inset: auto 0 -4px; width: 100%; height: 118%; pointer-events: none }
+.picture :global(.plant) { position: absolute; inset: auto 0 -4px; width: 100%; height: 116%; pointer-events: none }
 .lifted { position: absolute; inset: 4% 0 0 }
 .lifted :global(.bulb) { width: 100%; height: 100% }
 
@@ -114,6 +116,7 @@
   white-space: nowrap;
 }
 .tag.broken { background: var(--madder); color: #fff }
+.tag.invitation { outline: 1px dashed var(--gold); background: none; color: var(--gold) }
 .name { overflow: hidden; font-style: italic; text-overflow: ellipsis }
 
 .risk {
@@ -128,11 +131,32 @@
   font-weight: 700;
 }
 
+.meadow {
+  grid-column: 1 / -1;
+  display: grid;
+  gap: 0.4rem;
+  place-content: center;
+  justify-items: center;
+  border-radius: 6px;
+  background: repeating-linear-gradient(100deg, #0000 0 34px, #ffffff0d 0 68px), linear-gradient(#52723c, #5d7d43);
+  color: #fff;
+}
+.meadow button:disabled { opacity: 0.75 }
+
+.boards {
+  --plot-height: 5.2rem;
+  display: grid;
+  grid-template-columns: repeat(auto-fill, minmax(7.2rem, 1fr));
+  border-radius: 4px;
+  background: repeating-linear-gradient(#5d4029 0 3.3rem, #a67a4b 0 5rem, #7a5634 0 5.2rem);
+}
+
 @media (width < 640px) {
   .sky { height: 6rem; padding: 0.6rem }
   .sky h2 { font-size: 1.4rem }
   .grounds { padding-inline: 0.25rem }
   .plots { border-width: 4px }
+  .boards { grid-template-columns: repeat(5, minmax(0, 1fr)) }
   .plot { padding-inline: 1px }
   .tag { flex-direction: column; gap: 0; align-items: center; padding: 1px 2px; font-size: 0.68rem; line-height: 1.15 }
   .name { max-width: 100% }

@@ -1,13 +1,16 @@
 // The garden itself. In spring it shows flowers and their prices, and in autumn bulbs and their
 // weights.
 import icons { Icon }
+import widgets/toasts
 import ../paint/bulb as bulb_paint
 import ../paint/town
 import ../paint/tulip as tulip_paint
 import ../play
 import ../rules/beds { Bed, Plot }
+import ../rules/game
 import ../rules/garden { Tulip }
 import ../words
+import ./card
 
 pub view Scene() {
   <section class="scene" data-season={play.current.season} aria-label="The garden">
@@ -32,8 +35,21 @@ view BedRow(bed: Bed) {
       if bed.richness > 0 { <small>" · soil adds {bed.richness} azen"</small> }
     </h3>
     <div class="plots">
-      for plot in bed.plots() { <PlotButton plot={plot}/> }
+      if bed == :canal and not play.current.garden.has_canal_bed {
+        <Meadow/>
+      } else {
+        for plot in bed.plots() { <PlotButton plot={plot}/> }
+      }
     </div>
+  </div>
+}
+
+view Meadow() {
+  <div class="meadow">
+    <p>"Six more plots lie fallow by the canal."</p>
+    <button disabled={play.current.purse() < game.lease_price} on.click={play.lease_canal_bed()}>
+      "Lease them for {words.money(game.lease_price)}"
+    </button>
   </div>
 }
 
@@ -42,8 +58,25 @@ view PlotButton(plot: Plot) {
   live tulip = if @occupant is some(id) { play.current.garden.tulips.get(id) } else { none }
   live risk = play.current.garden.risk(plot)
   live is_at_risk = not play.is_spring and @risk > 0 and @tulip?.bulb.is_sick() != true
+  live is_inviting = @occupant is none and play.chosen_tulip is not none and not play.is_spring
 
-  <button id="plot-{plot}" class="plain plot" class.at-risk={@is_at_risk}>
+  fn press() {
+    if @occupant is some(id) {
+      card.toggle(id)
+    } else if play.chosen is some(id) and play.chosen_tulip is not none {
+      play.move(id, plot)
+    } else {
+      toasts.show("This plot is empty. In autumn, choose a bulb and then a plot to plant it in.")
+    }
+  }
+
+  <button
+    id="plot-{plot}"
+    class="plain plot"
+    class.at-risk={@is_at_risk}
+    aria-pressed={@occupant is not none and @occupant == play.chosen}
+    on.click={press()}
+  >
     <span class="sr-only">"Plot {plot + 1}"</span>
     if @occupant is some(id) and @tulip is some(tulip) {
       if play.is_spring {
@@ -52,12 +85,37 @@ view PlotButton(plot: Plot) {
         <Lifted id={id} tulip={tulip}/>
       }
     }
+    if @is_inviting { <span class="tag invitation">"Plant here"</span> }
     if @is_at_risk {
       <span class="risk">
         <Icon name={icons.bug}/>"{@risk}%"<span class="sr-only">" risk"</span>
       </span>
     }
   </button>
+}
+
+pub view Shelf() {
+  live shelved = play.current.garden.shelf()
+
+  <section class="panel shelf" aria-label="The shelf">
+    <h2>"The shelf"</h2>
+    if @shelved.is_empty() {
+      <p class="aside">"New bulbs wait here to be planted."</p>
+    } else {
+      <div class="boards">
+        for id, tulip in @shelved key id {
+          <button
+            id="shelved-{id}"
+            class="plain plot"
+            aria-pressed={play.chosen == id}
+            on.click={card.toggle(id)}
+          >
+            <Lifted id={id} tulip={tulip}/>
+          </button>
+        }
+      </div>
+    }
+  </section>
 }
 
 view Growing(id: Int, tulip: Tulip) {
@@ -68,7 +126,7 @@ view Growing(id: Int, tulip: Tulip) {
       look={@look}
       is_sick={tulip.bulb.is_sick()}
       hand={tulip_paint.hand_for(id, play.current.year)}
-      stem={520}
+      stem={760}
     />
   </span>
   <span class="tag" class.broken={tulip.bulb.is_sick()}>
@@ -80,7 +138,7 @@ view Growing(id: Int, tulip: Tulip) {
 }
 
 // A bulb, with a picture of its flower if that's known.
-pub view Lifted(id: Int, tulip: Tulip) {
+view Lifted(id: Int, tulip: Tulip) {
   <span class="picture">
     <span class="lifted"><bulb_paint.Drawing bulb={tulip.bulb}/></span>
     <span class="likeness">

@@ -1,0 +1,51 @@
+.tulip-card {
+  position: sticky;
+  top: 0.8rem;
+  display: grid;
+  gap: 0.6rem;
+  padding: 1rem 1.2rem 1.1rem;
+  outline: 1px solid var(--rule);
+  outline-offset: -6px;
+}
+.close { position: absolute; top: 0.5rem; right: 0.5rem; z-index: 1 }
+
+.portrait { position: relative; height: clamp(11rem, 100vh - 31rem, 22rem) }
+.portrait :global(.plant) { width: 100%; height: 100% }
+.portrait :global(.bulb) { position: absolute; right: 0; bottom: 0; width: 27% }
+
+hgroup { text-align: center }
+h2 { font-size: 1.55rem; font-style: italic; font-weight: 400; line-height: 1.2; overflow-wrap: anywhere }
+
+.scale { display: grid; grid-template-columns: 4.3rem 1fr; gap: 0.5rem; align-items: center; padding-bottom: 0.9rem; white-space: nowrap }
+.beam { position: relative; height: 0.55rem; border: 1px solid var(--faded-ink); background: var(--desk) }
+.load { height: 100%; background: var(--leaf) }
+.load.sick { background: var(--madder) }
+.mark { position: absolute; top: -4px; padding: 12px 3px 0; border-left: 1px solid var(--ink); color: var(--faded-ink); font-size: 0.75rem; line-height: 1.2 }
+.mark:first-of-type { border-right: 1px solid var(--ink); border-left: 0; translate: -100% }
+
+dl { display: grid; grid-template-columns: 4.3rem 1fr; gap: 0.3rem 0.5rem; font-size: 0.95rem; line-height: 1.3 }
+dt { color: var(--faded-ink); font-variant: small-caps }
+
+.choices { display: flex; flex-wrap: wrap; gap: 0.4rem; padding-top: 0.6rem; border-top: 1px solid var(--rule) }
+.choices p { width: 100%; text-align: center }
+.choices button { flex: 1 1 auto }
+
+/* On a narrow screen the card lies over the foot of the page, and leaves the beds in reach. */
+@media (width < 960px) {
+  .tulip-card {
+    position: fixed;
+    inset: auto 0 0;
+    z-index: 2;
+    grid-template-columns: 5.5rem minmax(0, 1fr);
+    gap: 0.25rem 0.6rem;
+    max-height: 50dvh;
+    padding: 0.7rem 0.8rem;
+    overflow: auto;
+    box-shadow: 0 -4px 18px #0005;
+  }
+  .portrait { grid-row: span 2; height: 6.2rem }
+  .portrait :global(.bulb) { display: none }
+  hgroup { padding-right: 2rem; text-align: start }
+  h2 { font-size: 1.25rem }
+  dl, .choices { grid-column: 1 / -1; font-size: 0.88rem }
+}

@@ -1,0 +1,173 @@
+// The card for the chosen tulip: its portrait, its prospects, and what can be done with it.
+import icons { Icon }
+import ../paint/bulb as bulb_paint
+import ../paint/tulip as tulip_paint
+import ../play
+import ../rules/bulb { Bulb }
+import ../rules/garden { Tulip }
+import ../rules/genes { Look, Streak }
+import ../words
+
+pub fn toggle(id: Int) {
+  if play.chosen == id { return close() }
+  play.choose(id)
+  Window.focus("card")
+}
+
+pub fn close() {
+  return_focus()
+  play.choose(none)
+}
+
+// Puts the keyboard back on the chosen tulip's place, before its card goes.
+fn return_focus() {
+  id = play.chosen else return
+  Window.focus(if play.chosen_tulip?.plot is some(plot) { "plot-{plot}" } else { "shelved-{id}" })
+}
+
+pub view Card(id: Int, tulip: Tulip) {
+  live look = play.current.known_look(tulip.bulb)
+
+  <aside id="card" class="panel tulip-card" tabindex="-1" aria-label="The chosen tulip">
+    <button class="ghost icon close" aria-label="Close" on.click={close()}>
+      <Icon name={icons.x}/>
+    </button>
+    <Portrait id={id} tulip={tulip}/>
+    <hgroup>
+      <h2>{words.bulb_title(play.current, tulip.bulb)}</h2>
+      <p class="aside">
+        if @look is some(look) { {words.describe(look)} } else { "Nobody has seen its flower yet" }
+      </p>
+    </hgroup>
+    <Scale bulb={tulip.bulb}/>
+    <dl>
+      <dt>"Health"</dt>
+      <dd id="health">{health(tulip.bulb)}</dd>
+      <dt>"Outlook"</dt>
+      <dd id="outlook">{outlook(tulip)}</dd>
+      if @look is some(look) {
+        <dt>"Price"</dt>
+        <dd id="price">{words.demand(play.current, look)}</dd>
+      }
+      if @look is some(look) and not look.is_broken() {
+        <dt>"If broken"</dt>
+        <dd id="promise">{promise(tulip.bulb)}</dd>
+      }
+    </dl>
+    <div class="choices">
+      if play.is_spring {
+        <SpringChoices id={id} tulip={tulip}/>
+      } else {
+        <AutumnChoices id={id} tulip={tulip}/>
+      }
+    </div>
+  </aside>
+}
+
+view Portrait(id: Int, tulip: Tulip) {
+  live is_hidden = play.is_spring and not tulip.will_flower()
+
+  <div class="portrait">
+    <tulip_paint.Plant
+      look={if @is_hidden { none } else { play.current.known_look(tulip.bulb) }}
+      is_sick={tulip.bulb.is_sick()}
+      hand={tulip_paint.hand_for(id, play.current.year)}
+      stem={1050}
+    />
+    <bulb_paint.Drawing bulb={tulip.bulb}/>
+  </div>
+}
+
+// The bulb's weight, against the weights that it needs to flower and to divide.
+view Scale(bulb: Bulb) {
+  <div class="scale">
+    <p><b id="weight">"{bulb.weight} azen"</b></p>
+    <div class="beam">
+      <div
+        class="load"
+        class.sick={bulb.is_sick()}
+        style.width="{percent_of_scale(bulb.weight)}%"
+      ></div>
+      for (weight, label) in marks key weight {
+        <span class="mark" style.left="{percent_of_scale(weight)}%">"{label} {weight}"</span>
+      }
+    </div>
+  </div>
+}
+
+const marks: List<(Int, Text)> = [
+  (bulb.flowering_weight, "flowers"),
+  (bulb.dividing_weight, "divides"),
+]
+
+fn percent_of_scale(weight: Int) -> Int { weight * 100 / bulb.greatest_weight }
+
+fn health(bulb: Bulb) -> Text {
+  if bulb.is_sick() {
+    "Sick. It will cost {bulb.toll()} azen this year, and more each year after."
+  } else {
+    "Clean, and {bulb.genes.vigor.name}."
+  }
+}
+
+// What a clean tulip would fetch if it sickened. Its streak is a secret until one of its variety
+// has.
+fn promise(bulb: Bulb) -> Text {
+  (broken, ledger) = (bulb.genes.look(true), play.current.ledger)
+  if play.current.catalog.has_plate(bulb.variety, broken) {
+    return "{words.money(ledger.offer(broken))}, {bulb.genes.streak.name}."
+  }
+
+  offers = Streak.all.map(streak => ledger.offer(Look { ..broken, streak })).sorted()
+  "{words.money(offers[0])} to {words.money(offers[offers.size - 1])}, by how it breaks."
+}
+
+fn outlook(tulip: Tulip) -> Text {
+  next_lifting = play.current.year + if play.is_spring { 0 } else { 1 }
+  place = if tulip.plot is none { "Left on the shelf" } else { "Left here" }
+  later = tulip.lifted() else return "{place}, it will wither in {next_lifting}."
+  weighing = "{place}, it will weigh {later.bulb.weight} in autumn {next_lifting}"
+  if tulip.bulb.is_sick() {
+    "{weighing} and wither in {next_lifting + tulip.liftings_left()}."
+  } else if not play.is_spring and tulip.plot is some(plot) and play.current.garden.risk(plot) > 0 {
+    "{weighing}, unless it sickens."
+  } else {
+    "{weighing}."
+  }
+}
+
+view SpringChoices(id: Int, tulip: Tulip) {
+  if tulip.plot is none {
+    <p class="aside">"It can be planted in autumn."</p>
+  } else if not tulip.will_flower() {
+    <p class="aside">"It's too light to flower this year."</p>
+  } else {
+    <button
+      class="primary"
+      on.click={
+        return_focus()
+        play.sell(id)
+      }
+    >
+      "Sell for {words.money(play.current.ledger.offer(tulip.bulb.look()))}"
+    </button>
+  }
+}
+
+view AutumnChoices(id: Int, tulip: Tulip) {
+  live share = tulip.bulb.daughter_weight()
+
+  <p class="aside">"Choose an empty plot to plant it there."</p>
+  <button class="primary" disabled={not tulip.bulb.can_divide()} on.click={play.divide(id)}>
+    if tulip.bulb.can_divide() {
+      "Divide into {tulip.bulb.weight - @share} and {@share}"
+    } else {
+      "Too light to divide"
+    }
+  </button>
+  if tulip.plot is not none {
+    <button on.click={play.move(id, none)}>"Shelve"</button>
+  } else {
+    <button on.click={play.compost(id)}>"Compost"</button>
+  }
+}

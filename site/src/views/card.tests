@@ -1,0 +1,84 @@
+import test_tabs { css, open_tab }
+import ../helpers { text_of, turn_season }
+
+with test_tabs
+
+test "a card tells a sick tulip's prospects" {
+  tab = open_tab("/")
+  tab.click(css("#plot-1"))
+  expect text_of(tab, "#card h2") == "Generael Gouda"
+  expect tab.is_visible("Flamed crimson on white, cupped petals")
+  expect text_of(tab, "#weight") == "230 azen"
+  expect text_of(tab, "#health")
+    == "Sick. It will cost 70 azen this year, and more each year after."
+
+  // It will weigh 250, 245, 215, 160 and 80, and then be gone.
+  expect text_of(tab, "#outlook")
+    == "Left here, it will weigh 250 in autumn 1623 and wither in 1628."
+  tab.press("escape")
+  expect tab.count(css("#card")) == 0 and tab.is_focused(css("#plot-1"))
+}
+
+test "a sale fills the purse, and lowers the price of its likes alone" {
+  tab = open_tab("/")
+  tab.click(css("#plot-0"))
+  tab.click("Sell for ƒ492")
+  expect text_of(tab, "#purse") == "ƒ552" and tab.count(css("#card")) == 0
+  expect tab.texts(css(".plot b"))[..4] == ["ƒ328", "ƒ16", "ƒ30", "ƒ22"]
+  expect tab.is_disabled("Lease them for ƒ800")
+
+  tab.click(css("#plot-1"))
+  expect text_of(tab, "#price") == "ƒ328, since you've sold 1 like it."
+  tab.click("Sell for ƒ328")
+  tab.click("Lease them for ƒ800")
+  expect text_of(tab, "#purse") == "ƒ80" and tab.count(css(".plot")) == 18
+}
+
+test "a sick bulb's daughter is sick too, and is left in hand to plant" {
+  tab = open_tab("/")
+  turn_season(tab)
+  tab.click(css("#plot-0"))
+  expect tab.is_disabled("Too light to divide")
+  tab.click(css("#plot-1"))
+  tab.click("Divide into 150 and 100")
+  expect tab.texts(css(".shelf .plot")) == ["Gouda 100 az sick"]
+  expect text_of(tab, "#outlook") == "Left on the shelf, it will wither in 1624."
+
+  tab.click(css("#plot-3"))
+  expect text_of(tab, "#plot-3 .tag") == "Gouda 100 az sick" and tab.count(css(".shelf .plot")) == 0
+  expect text_of(tab, "#plot-4 .risk") == "50% risk"
+}
+
+test "a bulb can be shelved and composted, but not moved in spring" {
+  tab = open_tab("/")
+  tab.click(css("#plot-9"))
+  expect tab.is_visible("It's too light to flower this year.")
+  tab.click(css("#plot-8"))
+  expect tab.is_visible("That has to wait until the bulbs are lifted.")
+
+  turn_season(tab)
+  tab.click(css("#plot-2"))
+  expect text_of(tab, "#outlook")
+    == "Left here, it will weigh 370 in autumn 1624, unless it sickens."
+  tab.click("Shelve")
+  tab.click(css(".shelf .plot"))
+  expect text_of(tab, "#outlook") == "Left on the shelf, it will weigh 235 in autumn 1624."
+  tab.click("Compost")
+  expect tab.count(css(".plot b")) == 8
+}
+
+test "a card goes when another tab sells its tulip" {
+  (first, second) = (open_tab("/"), open_tab("/"))
+  first.click(css("#plot-0"))
+  second.click(css("#plot-0"))
+  second.click("Sell for ƒ492")
+  expect first.count(css("#card")) == 0 and text_of(first, "#purse") == "ƒ552"
+}
+
+test "a clean tulip's streak is told only if its variety has broken before" {
+  tab = open_tab("/")
+  tab.click(css("#plot-5"))
+  expect text_of(tab, "#promise") == "ƒ492, flamed."
+  tab.click(css("#plot-2"))
+  expect text_of(tab, "#promise") == "ƒ168 to ƒ369, by how it breaks."
+}
