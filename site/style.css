@@ -52,6 +52,7 @@ main { max-width: 90rem; margin-inline: auto; padding: 0.8rem 1rem }
 
 .garden { display: grid; grid-template-columns: minmax(0, 1fr) 22rem; gap: 0.8rem; align-items: start }
 .outdoors { display: grid; grid-template-columns: minmax(0, 1fr); gap: 0.6rem }
+.shed { display: grid; grid-template-columns: minmax(0, 1fr) 21rem; gap: 0.6rem }
 
 .panel { padding: 0.4rem 0.8rem 0.6rem; border: 1px solid var(--rule); border-radius: var(--radius); background: var(--paper) }
 .panel > h2 { margin-bottom: 0.3rem; font-size: 1rem; font-variant: small-caps; letter-spacing: 0.04em }
@@ -60,4 +61,8 @@ main { max-width: 90rem; margin-inline: auto; padding: 0.8rem 1rem }
 @media (width < 960px) {
   main { padding: 0.5rem }
   .garden { grid-template-columns: minmax(0, 1fr) }
+}
+
+@media (width < 640px) {
+  .shed { grid-template-columns: minmax(0, 1fr) }
 }

@@ -4,6 +4,7 @@ import ./paint/tulip
 import ./play
 import ./views/beds
 import ./views/card
+import ./views/seeds
 import ./words
 
 view Page() {
@@ -13,7 +14,7 @@ view Page() {
       <p class="purse">"Purse " <b id="purse">{words.money(play.current.purse())}</b></p>
     </header>
     <main class="garden" on.keydown.escape={card.close()}>
-      <div class="outdoors"><beds.Scene/><beds.Shelf/></div>
+      <div class="outdoors"><beds.Scene/><div class="shed"><beds.Shelf/><seeds.Trays/></div></div>
       if play.chosen is some(id) and play.chosen_tulip is some(tulip) {
         <card.Card key={id} id={id} tulip={tulip}/>
       }

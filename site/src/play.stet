@@ -49,6 +49,8 @@ pub fn sell(id: Int) {
   toasts.show("Sold for {words.money(price)}.", kind: :success)
 }
 
+pub fn sow(mother: Int, father: Int) { _ = attempt(it => it.sow(mother, father)) }
+
 // The daughter is left in hand, ready to plant.
 pub fn divide(id: Int) { choose(attempt(it => it.divide(id)) else return) }
 

@@ -16,6 +16,11 @@ pub fn bulb_title(game: Game, bulb: Bulb) -> Text {
   title(game, bulb.variety, game.known_look(bulb))
 }
 
+pub fn parents(game: Game, mother: Int, father: Int) -> Text {
+  name = game.varieties[mother].name
+  if mother == father { "{name} alone" } else { "{name} × {game.varieties[father].name}" }
+}
+
 pub fn describe(look: Look) -> Text {
   shape = if look.form == :cup { "cupped" } else { look.form.name }
   match look.streak {

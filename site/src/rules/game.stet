@@ -91,6 +91,16 @@ pub fn Game.sow(edit self, mother_id: Int, father_id: Int) {
   @garden.leave_to_seed(mother_id)
 }
 
+// One flower of each variety that's in bloom, beginning with the mother herself.
+pub fn Game.pollen_for(self, mother_id: Int) -> List<(Int, Bulb)> {
+  flowers =
+    @garden.tulips.filter((_, tulip) => @is_in_flower(tulip)).map((id, tulip) => (id, tulip.bulb))
+  var seen = Set<Int>()
+  flowers
+    .sorted_by(((id, _)) => (id != mother_id, id))
+    .filter(((_, bulb)) => seen.add(bulb.variety))
+}
+
 // Returns the daughter's id.
 pub fn Game.divide(edit self, id: Int) -> Int {
   claim succeeds

@@ -132,7 +132,13 @@ view Growing(id: Int, tulip: Tulip) {
   <span class="tag" class.broken={tulip.bulb.is_sick()}>
     <span class="name">{play.current.varieties[tulip.bulb.variety].name}</span>
     <b>
-      if @look is some(look) { {words.money(play.current.ledger.offer(look))} } else { "leaves" }
+      if tulip.is_seeding {
+        "in seed"
+      } else if @look is some(look) {
+        {words.money(play.current.ledger.offer(look))}
+      } else {
+        "leaves"
+      }
     </b>
   </span>
 }

@@ -7,6 +7,7 @@ import ../rules/bulb { Bulb }
 import ../rules/garden { Tulip }
 import ../rules/genes { Look, Streak }
 import ../words
+import ./seeds
 
 pub fn toggle(id: Int) {
   if play.chosen == id { return close() }
@@ -137,10 +138,14 @@ fn outlook(tulip: Tulip) -> Text {
 }
 
 view SpringChoices(id: Int, tulip: Tulip) {
+  var is_choosing_pollen = false
+
   if tulip.plot is none {
     <p class="aside">"It can be planted in autumn."</p>
   } else if not tulip.will_flower() {
     <p class="aside">"It's too light to flower this year."</p>
+  } else if tulip.is_seeding {
+    <p class="aside">"It's been left to ripen its pod."</p>
   } else {
     <button
       class="primary"
@@ -151,6 +156,12 @@ view SpringChoices(id: Int, tulip: Tulip) {
     >
       "Sell for {words.money(play.current.ledger.offer(tulip.bulb.look()))}"
     </button>
+    <button disabled={play.current.nursery.is_full()} on.click={@is_choosing_pollen = true}>
+      if play.current.nursery.is_full() { "No free tray" } else { "Save seed…" }
+    </button>
+    if @is_choosing_pollen {
+      <seeds.PollenDialog mother_id={id} mother={tulip} on.close={@is_choosing_pollen = false}/>
+    }
   }
 }
 

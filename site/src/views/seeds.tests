@@ -1,0 +1,49 @@
+import test_tabs { css, open_tab }
+import ../helpers { text_of, turn_season }
+
+with test_tabs
+
+test "seed is sown, grows for three years, and flowers plain though its mother was broken" {
+  tab = open_tab("/")
+  tab.click(css("#plot-1"))
+  tab.click("Save seed…")
+  expect tab.texts(css(".father"))
+    == ["Its own", "Liefkens", "van der Eyck", "Brabanson", "Catelijn"]
+  tab.click("Catelijn")
+  expect tab.texts(css(".trays li")) == ["Gouda × Catelijn flowers 1626", "empty", "empty"]
+  expect text_of(tab, "#plot-1 b") == "in seed" and not tab.is_visible("Sell for ƒ492")
+  expect text_of(tab, "#outlook").contains("it will weigh 210 in autumn 1623")
+
+  for _ in 0..5 { turn_season(tab) }
+  expect tab.texts(css(".trays li")) == ["empty", "empty", "empty"]
+  expect tab.texts(css(".shelf .plot"))
+    == ["? Bolwerk 120 az", "? Coornhart 120 az", "? Pottebacker 120 az"]
+  tab.click(css("#plot-11"))
+  tab.click("Shelve")
+  tab.click(css("#shelved-9"))
+  expect tab.is_visible("Nobody has seen its flower yet")
+    and tab.count(css("#price, #card .flower")) == 0
+
+  // The far corner is out of the aphids' reach, so the seedling shows how it was born.
+  tab.click(css("#plot-11"))
+  expect tab.count(css("#plot-11 .risk")) == 0
+  turn_season(tab)
+  expect tab.count(css("#plot-11 .flower")) == 1 and tab.count(css("#plot-11 [data-streak]")) == 0
+}
+
+test "nothing is sown if the choice is canceled, or once the trays are full" {
+  tab = open_tab("/")
+  tab.click(css("#plot-0"))
+  tab.click("Save seed…")
+  tab.press("escape")
+  expect tab.is_visible("Sell for ƒ492") and tab.count(css(".sprout")) == 0
+
+  for plot in [1, 2, 4] {
+    tab.click(css("#plot-{plot}"))
+    tab.click("Save seed…")
+    tab.click("Its own")
+  }
+
+  tab.click(css("#plot-0"))
+  expect tab.is_disabled("No free tray") and tab.count(css(".sprout")) == 9
+}
