@@ -60,4 +60,8 @@ pub fn move(id: Int, to: Plot?) {
 
 pub fn compost(id: Int) { _ = attempt(it => it.compost(id)) }
 
+pub fn buy(lot: Size) {
+  if attempt(it => it.buy(lot)) is not none { toasts.show("The bulb is on your shelf.") }
+}
+
 pub fn lease_canal_bed() { _ = attempt(it => it.lease_canal_bed()) }

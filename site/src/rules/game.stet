@@ -11,6 +11,7 @@ import ./inheritance
 import ./journal { Entry, Event, Season }
 import ./market { Guilders, Ledger, Sale }
 import ./nursery { Nursery, Tray }
+import ./pedlar { Lot }
 import ./refusal { Refusal }
 import ./varieties { Origin, Variety }
 
@@ -29,6 +30,7 @@ pub type Game {
   pub readonly catalog: Catalog = Catalog(),
   pub readonly ledger: Ledger = Ledger(),
   pub readonly journal: List<Entry> = [],
+  pub readonly lots_bought: List<Int> = [],
   spent: Guilders = 0,
 }
   // The gardener is never in debt.
@@ -56,7 +58,9 @@ pub fn Game.is_in_flower(self, tulip: Tulip) -> Bool { @season == :spring and tu
 
 // How a bulb will flower, if the gardener has any way of knowing.
 pub fn Game.known_look(self, bulb: Bulb) -> Look? {
-  if @catalog.has_plate(bulb.variety, bulb.look()) { bulb.look() } else { none }
+  look = bulb.look()
+  was_pictured = @varieties[bulb.variety].origin == :bought(look)
+  if was_pictured or @catalog.has_plate(bulb.variety, look) { look } else { none }
 }
 
 // Sells a flower, and the bulb under it.
@@ -127,6 +131,26 @@ pub fn Game.compost(edit self, id: Int) {
   @garden.remove(id)
 }
 
+// What the pedlar has this year. He gives his first lot to a gardener who has nothing left to grow.
+pub fn Game.lots(self) -> List<Lot> {
+  var dice = @dice(:pedlar)
+  var lots = pedlar.lots(edit dice)
+  if @garden.tulips.is_empty() and @nursery.trays.is_empty() { lots[0].price = 0 }
+  lots
+}
+
+pub fn Game.buy(edit self, number: Size) {
+  claim if fails { identical(self, old self) }
+
+  @check_autumn()
+  lot = @lots().get(number) else fail Refusal.lot_is_gone
+  if @lots_bought.has(number) { fail Refusal.lot_is_gone }
+  @pay(lot.price)
+  @lots_bought.push(number)
+  variety = @add_variety(:bought(lot.look()))
+  _ = @garden.shelve(lot.bulb(variety))
+}
+
 pub fn Game.lease_canal_bed(edit self) {
   if @garden.has_canal_bed { fail Refusal.already_leased }
   @pay(lease_price)
@@ -170,6 +194,7 @@ pub fn Game.wait_for_spring(edit self) {
   before = copy @garden
   @year += 1
   @season = :spring
+  @lots_bought.clear()
   var dice = @dice(:aphids)
   @garden.spread_sickness(List.filled_by(beds.plot_count, _ => Roll(dice.below(100))))
   @note_all(journal.newly_broken(before, @garden))
@@ -238,7 +263,7 @@ fn Game.note_all(edit self, events: [Event]) {
 }
 
 // Each kind of luck has its own dice for each year, so one doesn't disturb another.
-type Chance = aphids | seeds
+type Chance = aphids | seeds | pedlar
 
 fn Game.dice(self, chance: Chance, bulb: Int = 0) -> random.Rng {
   random.stream(@luck, (bulb * 10_000 + @year) * 10 + Int(chance))

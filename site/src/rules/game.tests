@@ -113,3 +113,18 @@ test "a flower that's left to seed can give pollen, but can't be sold or sown ag
   expect game.sow(4, 4) fails Refusal.no_free_tray
   expect game.sell(beside_broken) == 16
 }
+
+test "each of the pedlar's lots can be bought once, and he has new ones the next autumn" {
+  var game = Game(1)
+  for id in [small_broken, large_broken] { _ = game.sell(id) }
+  expect game.buy(2) fails Refusal.not_autumn
+  game.lift()
+  first_lots = game.lots()
+  game.buy(2)
+  expect game.purse() == 880 - first_lots[2].price
+  expect game.buy(2) fails Refusal.lot_is_gone
+  game.wait_for_spring()
+  game.lift()
+  expect game.lots() != first_lots
+  game.buy(2)
+}

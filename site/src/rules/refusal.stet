@@ -10,4 +10,5 @@ pub table Refusal | message: Str {
   already_leased  | "That bed is already yours."
   no_free_tray    | "Every seed tray is in use."
   is_seeding      | "That flower has been left to seed."
+  lot_is_gone     | "The pedlar has already sold that bulb."
 }

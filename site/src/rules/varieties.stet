@@ -1,9 +1,10 @@
 // A variety is one bulb and all its daughters. Each seedling begins a new one.
 import json { Json }
+import ./genes { Look }
 
 pub type Name = Text where 1 <= it.char_count() <= 24
 
-pub type Origin = inherited | raised(mother: Int, father: Int, sown: Int)
+pub type Origin = inherited | bought(Look) | raised(mother: Int, father: Int, sown: Int)
 
 pub data Variety { name: Name, origin: Origin }
 
