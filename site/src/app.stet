@@ -4,7 +4,7 @@ import ./paint/tulip
 import ./play
 import ./views/beds
 import ./views/card
-import ./views/pedlar
+import ./views/daybook
 import ./views/seeds
 import ./words
 
@@ -18,8 +18,8 @@ view Page() {
       <div class="outdoors"><beds.Scene/><div class="shed"><beds.Shelf/><seeds.Trays/></div></div>
       if play.chosen is some(id) and play.chosen_tulip is some(tulip) {
         <card.Card key={id} id={id} tulip={tulip}/>
-      } else if not play.is_spring {
-        <pedlar.Basket/>
+      } else {
+        <daybook.Daybook/>
       }
     </main>
     <tulip.Pigments/>

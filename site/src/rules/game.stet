@@ -16,6 +16,7 @@ import ./refusal { Refusal }
 import ./varieties { Origin, Variety }
 
 pub const first_year = 1623
+pub const last_year = 1637
 pub const first_purse = 60
 pub const lease_price = 800
 
@@ -31,6 +32,8 @@ pub type Game {
   pub readonly ledger: Ledger = Ledger(),
   pub readonly journal: List<Entry> = [],
   pub readonly lots_bought: List<Int> = [],
+  // The purse as it stood when the trade ended. The garden goes on after that, for its own sake.
+  pub readonly fortune: Int? = none,
   spent: Guilders = 0,
 }
   // The gardener is never in debt.
@@ -167,6 +170,7 @@ pub fn Game.lift(edit self) {
   @check_spring()
   before = copy @garden
   @season = :autumn
+  if @year == last_year { @fortune = @purse() }
   @garden.lift()
   @note_all(journal.withered(before, @garden))
   for (origin, seed) in @nursery.take_ready(@year + 1).flat_map(tray => tray.seedlings()) {

@@ -1,0 +1,52 @@
+import test_tabs { css, open_tab }
+import ../helpers { open_game, text_of, turn_season }
+import ../rules/game { Game }
+import ../rules/gardeners
+
+with test_tabs
+
+test "a break is announced at its price, and meets an ambition" {
+  var game = Game(1)
+  game.lift()
+  game.move(4, 7)
+  game.move(2, 3)
+  tab = open_game(game)
+  expect tab.count(css(".met")) == 0
+  turn_season(tab)
+  expect tab.texts(css(".news li")) == ["Gouda has broken! It opened at ƒ492."]
+  expect tab.count(css("#plot-7 [data-streak=flamed]")) == 1
+  expect tab.texts(css(".met")) == ["Break a clean tulip (done)"]
+  turn_season(tab)
+  expect tab.count(css(".news li")) == 0
+}
+
+test "losses are told, and so is the want of a sick line" {
+  var game = Game(1)
+  game.lift()
+  game.compost(8)
+  for id in [0, 1, 5] { game.move(id, none) }
+  game.wait_for_spring()
+  game.lift()
+  game.wait_for_spring()
+  tab = open_game(game)
+  turn_season(tab)
+  expect tab.texts(css(".news li")) == [
+    "You've lost 1 bulb of Gouda.",
+    "You have no sick bulb, so nothing more will break. The pedlar brings one each autumn.",
+  ]
+}
+
+test "the next home is priced against the purse" {
+  tab = open_tab("/")
+  tab.click(css("#plot-0"))
+  tab.click("Sell for ƒ492")
+  expect text_of(tab, "#prospect")
+    == "The trade ends after spring 1637. Another ƒ1,448 would buy a cottage by the dunes."
+  expect tab.texts(css(".met")) == ["Sell a flower (done)"]
+}
+
+test "a breeder meets ambitions that a keeper doesn't" {
+  tab = open_game(gardeners.played(:keeper, 0, 1636))
+  expect tab.count(css(".met")) == 3
+  expect open_game(gardeners.played(:breeder, 0, 1636)).count(css(".met")) >= 5
+}
