@@ -45,6 +45,9 @@ h1, h2, h3, p, ul, ol, dl, dd, figure { margin: 0 }
   color: var(--paper);
 }
 .masthead h1 { font-size: 1.6rem; font-style: italic; font-weight: 400; letter-spacing: 0 }
+.masthead [role=tablist] { margin: 0; border: 0; box-shadow: none }
+.masthead [role=tab] { color: #d8c9a8; font-size: 1.05rem; font-variant: small-caps; letter-spacing: 0.04em }
+.masthead [role=tab][aria-selected=true] { border-color: var(--gold); color: var(--gold) }
 .purse { margin-inline-start: auto; font-variant: small-caps }
 .purse b { color: var(--gold); font-size: 1.4rem; font-variant: normal }
 
@@ -53,6 +56,10 @@ main { max-width: 90rem; margin-inline: auto; padding: 0.8rem 1rem }
 .garden { display: grid; grid-template-columns: minmax(0, 1fr) 22rem; gap: 0.8rem; align-items: start }
 .outdoors { display: grid; grid-template-columns: minmax(0, 1fr); gap: 0.6rem }
 .shed { display: grid; grid-template-columns: minmax(0, 1fr) 21rem; gap: 0.6rem }
+
+[role=tabpanel] { margin: 0; padding: 0 }
+.page-heading { display: flex; flex-wrap: wrap; gap: 0.6rem; align-items: center; justify-content: space-between; margin-block: 0.4rem 1rem }
+.page-heading h2 { font-size: 1.9rem; font-style: italic; font-weight: 400 }
 
 .panel { padding: 0.4rem 0.8rem 0.6rem; border: 1px solid var(--rule); border-radius: var(--radius); background: var(--paper) }
 .panel > h2 { margin-bottom: 0.3rem; font-size: 1rem; font-variant: small-caps; letter-spacing: 0.04em }

@@ -1,28 +1,60 @@
 // The Broken Tulip, a game about tulips whose finest flames come from a sickness.
+import widgets/tabs
 import widgets/toasts
-import ./paint/tulip
+import ./paint/tulip as tulip_paint
 import ./play
+import ./views/album
 import ./views/beds
 import ./views/card
 import ./views/daybook
 import ./views/seeds
 import ./words
 
+table Room | label: Str {
+  garden   | "Garden"
+  catalog  | "Catalog"
+}
+
+var room = Room.garden
+
 view Page() {
   <div class="game light">
     <header class="masthead">
       <h1>"The Broken Tulip"</h1>
+      <tabs.Tabs
+        id="rooms"
+        aria-label="Pages"
+        items={Room.all}
+        selected={@room}
+        on.select={@room = value}
+      >
+        view label(tab) { {tab.label} }
+      </tabs.Tabs>
       <p class="purse">"Purse " <b id="purse">{words.money(play.current.purse())}</b></p>
     </header>
-    <main class="garden" on.keydown.escape={card.close()}>
-      <div class="outdoors"><beds.Scene/><div class="shed"><beds.Shelf/><seeds.Trays/></div></div>
-      if play.chosen is some(id) and play.chosen_tulip is some(tulip) {
-        <card.Card key={id} id={id} tulip={tulip}/>
-      } else {
-        <daybook.Daybook/>
-      }
+    <main>
+      <tabs.Panel id="rooms">
+        match @room {
+          :garden => <Garden/>
+          :catalog => <album.Album/>
+        }
+      </tabs.Panel>
     </main>
-    <tulip.Pigments/>
+    <tulip_paint.Pigments/>
     <toasts.ToastList/>
+  </div>
+}
+
+view Garden() {
+  <div class="garden" on.keydown.escape={card.close()}>
+    <div class="outdoors">
+      <beds.Scene/>
+      <div class="shed"><beds.Shelf/><seeds.Trays/></div>
+    </div>
+    if play.chosen is some(id) and play.chosen_tulip is some(tulip) {
+      <card.Card key={id} id={id} tulip={tulip}/>
+    } else {
+      <daybook.Daybook/>
+    }
   </div>
 }

@@ -21,6 +21,14 @@ pub fn parents(game: Game, mother: Int, father: Int) -> Text {
   if mother == father { "{name} alone" } else { "{name} × {game.varieties[father].name}" }
 }
 
+pub fn origin(game: Game, variety: Int) -> Text {
+  match game.varieties[variety].origin {
+    :inherited => "From Aunt Griet's garden."
+    :bought(_) => "From the pedlar."
+    :raised(mother, father, sown) => "Sown in {sown}, from {parents(game, mother, father)}."
+  }
+}
+
 pub fn describe(look: Look) -> Text {
   shape = if look.form == :cup { "cupped" } else { look.form.name }
   match look.streak {

@@ -48,6 +48,10 @@ pub fn Ledger.offer(self, look: Look) -> Guilders {
   price(look, @sold_like(look))
 }
 
+pub fn Ledger.sale_of(self, bulb: Int, year: Int) -> Sale? {
+  @sales.first_where(sale => sale.bulb == bulb and sale.year == year)
+}
+
 pub fn Ledger.takings(self) -> Int { @sales.sum(sale => sale.price) }
 
 // Sells a flower at the price on offer, and returns that price.

@@ -1,0 +1,44 @@
+import test_tabs { css, open_tab }
+import ../helpers { open_game, text_of }
+import ../rules/game { Game }
+
+with test_tabs
+
+test "the first spring's blooms are in the book, and can be sifted" {
+  tab = open_tab("/")
+  tab.click("Catalog")
+  expect text_of(tab, "#tally") == "8 blooms on 7 plates, each painted from life."
+  tab.click("Broken")
+  expect tab.texts(css(".title")) == ["Generael Gouda", "Admirael Brabanson"]
+  expect tab.texts(css(".figures")) == ["1623 · ƒ492", "1623 · ƒ225"]
+  tab.click("Plain")
+  expect tab.texts(css(".title")) == ["Liefkens", "van der Eyck", "Gouda", "Catelijn", "Brabanson"]
+  tab.click("Lost")
+  expect tab.is_visible("None of your tulips has been lost yet.")
+}
+
+test "a lost pattern keeps each bloom, with what was offered for it and what was paid" {
+  var game = Game(1)
+  _ = game.sell(0)
+  game.lift()
+  game.wait_for_spring()
+  _ = game.sell(1)
+  tab = open_game(game)
+  tab.click("Catalog")
+  tab.click("Lost")
+  expect tab.texts(css(".figures")) == ["1623–1624 · ƒ492"]
+  tab.click(css("#plate-1"))
+  expect text_of(tab, "#history") == "From Aunt Griet's garden. It lives on only in this book."
+  expect tab.texts(css(".blooms li"))
+    == ["1623 · ƒ492 sold ƒ492", "1623 · ƒ492", "1624 · ƒ328 sold ƒ328"]
+  tab.click("Close")
+  expect tab.count(css("dialog")) == 0
+}
+
+test "the book shows the very bloom that stood in the garden" {
+  tab = open_tab("/")
+  streaks = tab.attribute(css("#plot-0 .marks:nth-of-type(3)"), "d")
+  expect streaks is not none and streaks != tab.attribute(css("#plot-1 .marks:nth-of-type(3)"), "d")
+  tab.click("Catalog")
+  expect tab.attribute(css("#plate-1 .marks:nth-of-type(3)"), "d") == streaks
+}
