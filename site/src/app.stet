@@ -7,12 +7,14 @@ import ./views/album
 import ./views/beds
 import ./views/card
 import ./views/daybook
+import ./views/sales
 import ./views/seeds
 import ./words
 
 table Room | label: Str {
   garden   | "Garden"
   catalog  | "Catalog"
+  ledger   | "Ledger"
 }
 
 var room = Room.garden
@@ -37,6 +39,7 @@ view Page() {
         match @room {
           :garden => <Garden/>
           :catalog => <album.Album/>
+          :ledger => <sales.Sales/>
         }
       </tabs.Panel>
     </main>

@@ -1,0 +1,2 @@
+.named { display: inline-flex; gap: 0.6rem; align-items: center; font-style: italic }
+.named :global(.head) { flex: none; width: 2.3rem }

@@ -1,0 +1,70 @@
+// The ledger: every sale, and what has become of each price since.
+import fields
+import extra/data_table
+import ../paint/tulip as tulip_paint
+import ../play
+import ../rules/game { Game }
+import ../words
+
+data Row { bulb: Int, year: Int, tulip: Text, pattern: Text, paid: Int, today: Int }
+Row is fields.Fields
+
+// The newest sale comes first.
+fn rows(game: Game) -> List<Row> {
+  game.ledger.sales.reversed().map(sale => Row {
+    bulb: sale.bulb,
+    year: sale.year,
+    tulip: words.title(game, sale.variety, sale.look),
+    pattern: words.describe(sale.look),
+    paid: sale.price,
+    today: game.ledger.offer(sale.look),
+  })
+}
+
+pub view Sales() {
+  live ledger = play.current.ledger
+  live columns = [
+    data_table.column("year", "Year"),
+    data_table.column("tulip", "Tulip"),
+    data_table.column("pattern", "Pattern"),
+    data_table.column("paid", "Sold for", numeric: true),
+    data_table.column("today", "The next would fetch", numeric: true),
+  ]
+  live table = data_table.table(rows(play.current), row => "{row.bulb}", @columns, is_paged: false)
+
+  <header class="page-heading">
+    <hgroup>
+      <h2>"The Ledger"</h2>
+      <p id="takings" class="aside">
+        "{@ledger.sales.size.with_noun("flower", "flowers")} sold for {words.money(@ledger.takings())}. "
+        "Buyers go by looks alone, and never forget what they've already bought."
+      </p>
+    </hgroup>
+  </header>
+  <div class="panel">
+    <data_table.Table
+      table={@table}
+      label="Sales"
+      empty="Nothing has been sold yet. Choose a flower in spring."
+    >
+      view cell(row, field) {
+        match field {
+          "year" => "{row.year}"
+          "tulip" => <Named row={row}/>
+          "pattern" => "{row.pattern}"
+          "paid" => <b>{words.money(row.paid)}</b>
+          else => "{words.money(row.today)}"
+        }
+      }
+    </data_table.Table>
+  </div>
+}
+
+view Named(row: Row) {
+  <span class="named">
+    if play.current.ledger.sale_of(row.bulb, row.year) is some(sale) {
+      <tulip_paint.Head look={sale.look} hand={tulip_paint.hand_for(sale.bulb, sale.year)}/>
+    }
+    {row.tulip}
+  </span>
+}
