@@ -48,6 +48,9 @@ h1, h2, h3, p, ul, ol, dl, dd, figure { margin: 0 }
 .masthead [role=tablist] { margin: 0; border: 0; box-shadow: none }
 .masthead [role=tab] { color: #d8c9a8; font-size: 1.05rem; font-variant: small-caps; letter-spacing: 0.04em }
 .masthead [role=tab][aria-selected=true] { border-color: var(--gold); color: var(--gold) }
+.masthead .ghost { color: #d8c9a8 }
+.masthead .ghost:hover, .masthead [role=tab]:hover { background: #ffffff18 }
+.masthead .ghost:disabled { opacity: 0.4 }
 .purse { margin-inline-start: auto; font-variant: small-caps }
 .purse b { color: var(--gold); font-size: 1.4rem; font-variant: normal }
 

@@ -1,4 +1,6 @@
 // The Broken Tulip, a game about tulips whose finest flames come from a sickness.
+import icons { Icon }
+import widgets/dialog
 import widgets/tabs
 import widgets/toasts
 import ./paint/tulip as tulip_paint
@@ -7,9 +9,14 @@ import ./views/album
 import ./views/beds
 import ./views/card
 import ./views/daybook
+import ./views/ending
+import ./views/help
 import ./views/sales
 import ./views/seeds
 import ./words
+
+// A garden and its catalog are never thrown away unless the player has said yes.
+claim before play.start_over() { dialog.confirm returned true }
 
 table Room | label: Str {
   garden   | "Garden"
@@ -18,6 +25,7 @@ table Room | label: Str {
 }
 
 var room = Room.garden
+var is_helping = false
 
 view Page() {
   <div class="game light">
@@ -33,6 +41,9 @@ view Page() {
         view label(tab) { {tab.label} }
       </tabs.Tabs>
       <p class="purse">"Purse " <b id="purse">{words.money(play.current.purse())}</b></p>
+      <button class="ghost" on.click={@is_helping = true}>
+        <Icon name={icons.book_open}/><span class="words">"How to play"</span>
+      </button>
     </header>
     <main>
       <tabs.Panel id="rooms">
@@ -43,6 +54,11 @@ view Page() {
         }
       </tabs.Panel>
     </main>
+    if @is_helping { <help.Help on.close={@is_helping = false}/> }
+    if play.is_reckoning and play.current.fortune is some(fortune) {
+      <ending.Reckoning fortune={fortune}/>
+    }
+    <dialog.ConfirmDialog/>
     <tulip_paint.Pigments/>
     <toasts.ToastList/>
   </div>

@@ -40,3 +40,12 @@ test "the game is kept over a reload, and shared with a second tab" {
   expect text_of(first, ".sky h2") == "Spring 1624"
   expect first.texts(css(".plot")) == second.texts(css(".plot"))
 }
+
+test "the help gives what each trait is worth" {
+  tab = open_tab("/")
+  tab.click("How to play")
+  expect tab.texts(css(".guide b")).join(" ")
+    == "ƒ10 ƒ12 ƒ16 ƒ22 ƒ30 ƒ45 ×1.4 ×1.5 ×2.2 ×10 ×15 ×22"
+  tab.click("Back to the garden")
+  expect tab.count(css("dialog")) == 0
+}

@@ -1,6 +1,7 @@
 // The game that's being played, which is saved in the browser. Views read it, and change it only
 // through the functions here.
 import storage
+import widgets/dialog
 import widgets/toasts
 import ./rules/beds { Plot }
 import ./rules/game { Game }
@@ -8,7 +9,9 @@ import ./rules/garden { Tulip }
 import ./rules/refusal { Refusal }
 import ./words
 
-var first_luck = Random.below(1_000_000_000)
+fn fresh_luck() -> Int { Random.below(1_000_000_000) }
+
+var first_luck = fresh_luck()
 
 live saved = storage.slot("game", Game(@first_luck))
 
@@ -34,12 +37,17 @@ fn attempt<R: Owned>(change: pure fn(edit Game) -> R fails Refusal) -> R? {
   }
 }
 
+pub var is_reckoning = false
+
+pub fn dismiss_reckoning() { @is_reckoning = false }
+
 // The pause stops a double click from running through two seasons.
 pub action turn_season() {
   skip if running
 
   choose(none)
   _ = if @is_spring { attempt(it => it.lift()) } else { attempt(it => it.wait_for_spring()) }
+  @is_reckoning = not @is_spring and @current.year == game.last_year
   await sleep(700ms)
 }
 
@@ -65,3 +73,23 @@ pub fn buy(lot: Size) {
 }
 
 pub fn lease_canal_bed() { _ = attempt(it => it.lease_canal_bed()) }
+
+pub action ask_to_start_over() {
+  skip if running
+
+  is_sure = await dialog.confirm(
+    "Start a new garden?",
+    detail: "This garden, its catalog and its ledger will be gone for good.",
+    accept: "Dig it all up",
+    decline: "Keep this one",
+    is_destructive: true,
+  )
+
+  if is_sure { start_over() }
+}
+
+pub fn start_over() {
+  @saved.set(Game(fresh_luck()))
+  choose(none)
+  dismiss_reckoning()
+}

@@ -1,0 +1,42 @@
+// The reckoning, when the trade ends.
+import widgets/dialog
+import ../play
+import ../rules/ambitions { Ambition }
+import ../rules/catalog { Plate }
+import ../rules/game
+import ../words
+import ./album
+
+pub view Reckoning(fortune: Int) {
+  live met = Ambition.all.count(ambition => ambition.is_met(play.current))
+  live plates = play.current.catalog.plates()
+
+  <dialog.AlertDialog
+    class="reckoning"
+    aria-label="The reckoning"
+    on.close={play.dismiss_reckoning()}
+  >
+    <p class="aside">"Haarlem, {game.last_year}. At the auction in the tavern, nobody bids."</p>
+    <h2>"You leave the trade with {words.money(fortune)}"</h2>
+    <p id="verdict">
+      "It buys {ambitions.best_home(fortune).label}. You met {@met} of {Ambition.all.size} ambitions, "
+      "and your book holds {@plates.size} plates. These were the finest."
+    </p>
+    <div class="finest">
+      for plate in finest(@plates) { <album.PlateFace plate={plate}/> }
+    </div>
+    <p class="aside">"A few true collectors still call, and pay as they always did."</p>
+    <footer>
+      <button on.click={play.ask_to_start_over()}>"Start a new garden"</button>
+      <button class="primary" autofocus on.click={play.dismiss_reckoning()}>
+        "Keep gardening"
+      </button>
+    </footer>
+  </dialog.AlertDialog>
+}
+
+fn finest(plates: [Plate]) -> List<Plate> {
+  var ranked = plates.sorted_by(plate => -plate.first.price)
+  ranked.truncate(3)
+  ranked
+}

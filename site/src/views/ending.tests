@@ -1,0 +1,50 @@
+import test_tabs { css }
+import ../helpers { open_game, text_of, turn_season }
+import ../rules/game { Game }
+
+with test_tabs
+
+// A gardener who sells the three broken tulips and then just lets the years go by.
+fn last_spring() -> Game {
+  var game = Game(1)
+  for id in [0, 1, 5] { _ = game.sell(id) }
+  while game.year < 1637 {
+    game.lift()
+    game.wait_for_spring()
+  }
+
+  game
+}
+
+test "the last spring's sales count in the reckoning, and later ones don't" {
+  tab = open_game(last_spring())
+  tab.click(css("#plot-4"))
+  tab.click("Sell for ƒ30")
+  turn_season(tab)
+  expect text_of(tab, "dialog h2") == "You leave the trade with ƒ1,135"
+  expect text_of(tab, "#verdict")
+    == "It buys a room over the chandler's. You met 1 of 7 ambitions, and your book holds 7 plates. These were the finest."
+  expect tab.texts(css(".finest .title"))
+    == ["Generael Gouda", "Admirael Brabanson", "van der Eyck"]
+
+  tab.click("Keep gardening")
+  turn_season(tab)
+  tab.click(css("#plot-5"))
+  tab.click("Sell for ƒ22")
+  turn_season(tab)
+  expect tab.count(css("dialog")) == 0
+  expect text_of(tab, "#prospect")
+    == "You left the trade with ƒ1,135, for a room over the chandler's."
+}
+
+test "a new garden replaces the old one only once that's confirmed" {
+  tab = open_game(last_spring())
+  turn_season(tab)
+  tab.click("Start a new garden")
+  tab.click("Keep this one")
+  expect text_of(tab, ".sky h2") == "Autumn 1637"
+  tab.click("Start a new garden")
+  tab.click("Dig it all up")
+  expect text_of(tab, ".sky h2") == "Spring 1623" and text_of(tab, "#purse") == "ƒ60"
+  expect tab.count(css("dialog")) == 0
+}

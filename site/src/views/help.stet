@@ -1,0 +1,85 @@
+// The rules, in a player's words.
+import widgets/dialog
+import ../paint/tulip as tulip_paint
+import ../play
+import ../rules/bulb
+import ../rules/genes { Color, Form, Ground, Look, Streak }
+import ../rules/market
+import ../rules/nursery
+import ../words
+
+const commonest = Look { color: :scarlet, ground: :yellow, form: :cup }
+
+pub view Help(on.close) {
+  <dialog.Dialog class="help" aria-label="How to play" on.close={on.close()}>
+    <h2 tabindex="-1" autofocus>"How to play"</h2>
+    <dl>
+      <dt>"Spring"</dt>
+      <dd>
+        "Bulbs of {bulb.flowering_weight} azen flower (an aas is about a twentieth of a gram). Sell a flower with "
+        "its bulb, leave it to set seed, or just keep it."
+      </dd>
+      <dt>"Autumn"</dt>
+      <dd>
+        "Bulbs are lifted and weighed. Divide those of {bulb.dividing_weight} azen, and arrange the beds. A "
+        "daughter has her mother's genes, and her sickness too."
+      </dd>
+      <dt>"Sickness"</dt>
+      <dd>
+        "Aphids carry it up to two plots from a sick bulb. It breaks the color into streaks, takes "
+        "more weight every year, and has no cure."
+      </dd>
+      <dt>"Seed"</dt>
+      <dd>
+        "It always comes clean, mixes its parents' traits, and flowers after {nursery.years_to_flower} years."
+      </dd>
+      <dt>"Prices"</dt>
+      <dd>
+        "The second flower of a pattern fetches two thirds of the first, the third a half, and so on. "
+        "Color sets the price, and each trait below multiplies it."
+      </dd>
+    </dl>
+    <PriceGuide/>
+    <footer>
+      <button
+        on.click={
+          on.close()
+          play.ask_to_start_over()
+        }
+      >
+        "Start a new garden"
+      </button>
+      <button class="primary" on.click={on.close()}>"Back to the garden"</button>
+    </footer>
+  </dialog.Dialog>
+}
+
+view PriceGuide() {
+  <ul class="guide">
+    for color in Color.all {
+      look = Look { ..commonest, color }
+      <Sample look={look} label={color.name} figure={words.money(market.worth(look))}/>
+    }
+    <Sample
+      look={Look { ..commonest, ground: :white }}
+      label="on white"
+      figure={times(Ground.white.percent)}
+    />
+    for form in [Form.pointed, :parrot] {
+      <Sample look={Look { ..commonest, form }} label={form.name} figure={times(form.percent)}/>
+    }
+    for streak in Streak.all {
+      <Sample
+        look={Look { ..commonest, streak }}
+        label={streak.name}
+        figure={times(streak.percent)}
+      />
+    }
+  </ul>
+}
+
+fn times(percent: Int) -> Text { "×{F64(percent) / 100.0}" }
+
+view Sample(look: Look, label: Str, figure: Str) {
+  <li><tulip_paint.Head look={look} hand={1}/>"{label} " <b>{figure}</b></li>
+}
