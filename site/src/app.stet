@@ -41,6 +41,9 @@ view Page() {
         view label(tab) { {tab.label} }
       </tabs.Tabs>
       <p class="purse">"Purse " <b id="purse">{words.money(play.current.purse())}</b></p>
+      <button class="ghost" disabled={not play.can_undo} on.click={play.take_back()}>
+        <Icon name={icons.undo_2}/><span class="words">"Undo"</span>
+      </button>
       <button class="ghost" on.click={@is_helping = true}>
         <Icon name={icons.book_open}/><span class="words">"How to play"</span>
       </button>

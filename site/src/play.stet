@@ -1,9 +1,11 @@
 // The game that's being played, which is saved in the browser. Views read it, and change it only
 // through the functions here.
 import storage
+import extra/undo
 import widgets/dialog
 import widgets/toasts
 import ./rules/beds { Plot }
+import ./rules/bulb
 import ./rules/game { Game }
 import ./rules/garden { Tulip }
 import ./rules/refusal { Refusal }
@@ -13,9 +15,13 @@ fn fresh_luck() -> Int { Random.below(1_000_000_000) }
 
 var first_luck = fresh_luck()
 
-live saved = storage.slot("game", Game(@first_luck))
+// Undo reaches back to the start of the season, and never over another tab's move.
+var history = undo.History<Game>.new()
+
+live saved = storage.slot("game", Game(@first_luck), on.outside_change: @history.clear())
 
 pub live current = @saved.value
+pub live can_undo = @history.can_undo()
 pub live is_spring = @current.season == :spring
 
 // The id of the tulip that the player has picked out. Another tab may since have sold it.
@@ -31,10 +37,22 @@ pub fn choose(id: Int?) { @chosen = id }
 
 // Makes a move, or says why it can't be made and returns none.
 fn attempt<R: Owned>(change: pure fn(edit Game) -> R fails Refusal) -> R? {
-  @saved.change(change) catch refusal {
+  before = copy @current
+  outcome = @saved.change(change) catch refusal {
     toasts.show(refusal.message, kind: :warning)
     return none
   }
+
+  @history.record(before)
+  outcome
+}
+
+pub fn take_back() {
+  var earlier = copy @current
+  if @history.undo(edit earlier) { @saved.set(earlier) }
+
+  // The id of a bulb that's been taken back will be given to another.
+  choose(none)
 }
 
 pub var is_reckoning = false
@@ -45,10 +63,27 @@ pub fn dismiss_reckoning() { @is_reckoning = false }
 pub action turn_season() {
   skip if running
 
+  (year, season) = (@current.year, @current.season)
+  if not @is_spring and not await is_done_planting() { return }
+
+  // Another tab may have moved on while the question was open.
+  if (year, season) != (@current.year, @current.season) { return }
   choose(none)
   _ = if @is_spring { attempt(it => it.lift()) } else { attempt(it => it.wait_for_spring()) }
+  @history.clear()
   @is_reckoning = not @is_spring and @current.year == game.last_year
   await sleep(700ms)
+}
+
+fn is_done_planting() -> Bool {
+  waiting = @current.garden.shelf().size
+  if waiting == 0 { return true }
+  await dialog.confirm(
+    "Leave {waiting.with_noun("bulb", "bulbs")} on the shelf?",
+    detail: "A bulb that isn't planted won't flower, and loses {bulb.drying_loss} azen as it dries.",
+    accept: "Go on to spring",
+    decline: "Go back",
+  )
 }
 
 pub fn sell(id: Int) {
@@ -90,6 +125,7 @@ pub action ask_to_start_over() {
 
 pub fn start_over() {
   @saved.set(Game(fresh_luck()))
+  @history.clear()
   choose(none)
   dismiss_reckoning()
 }

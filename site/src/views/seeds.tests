@@ -28,6 +28,7 @@ test "seed is sown, grows for three years, and flowers plain though its mother w
   tab.click(css("#plot-11"))
   expect tab.count(css("#plot-11 .risk")) == 0
   turn_season(tab)
+  tab.click("Go on to spring")
   expect tab.count(css("#plot-11 .flower")) == 1 and tab.count(css("#plot-11 [data-streak]")) == 0
 }
 

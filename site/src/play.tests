@@ -1,0 +1,53 @@
+import test_tabs { css, open_tab, wait }
+import ./helpers { text_of, turn_season }
+
+with test_tabs
+
+test "undo takes back a season's moves one by one, but not the turn of the season" {
+  tab = open_tab("/")
+  tab.click(css("#plot-0"))
+  tab.click("Sell for ƒ492")
+  tab.click(css("#plot-1"))
+  tab.click("Sell for ƒ328")
+  tab.click("Undo")
+  expect text_of(tab, "#purse") == "ƒ552" and text_of(tab, "#plot-1 b") == "ƒ328"
+  expect not tab.is_disabled("Undo")
+  turn_season(tab)
+  expect tab.is_disabled("Undo")
+}
+
+test "undo can't erase another tab's move" {
+  (first, second) = (open_tab("/"), open_tab("/"))
+  first.click(css("#plot-0"))
+  first.click("Sell for ƒ492")
+  second.click(css("#plot-1"))
+  second.click("Sell for ƒ328")
+  expect first.is_disabled("Undo") and text_of(first, "#purse") == "ƒ880"
+}
+
+fn shelve_one(tab: test_tabs.BrowserTab) {
+  turn_season(tab)
+  tab.click(css("#plot-5"))
+  tab.click("Shelve")
+}
+
+test "a bulb isn't left on the shelf without a warning" {
+  tab = open_tab("/")
+  shelve_one(tab)
+  tab.click("Wait for spring")
+  expect tab.is_visible("Leave 1 bulb on the shelf?")
+  tab.click("Go back")
+  expect text_of(tab, ".sky h2") == "Autumn 1623"
+  tab.click("Wait for spring")
+  tab.click("Go on to spring")
+  expect text_of(tab, ".sky h2") == "Spring 1624"
+}
+
+test "two tabs that answer the same warning turn one season between them" {
+  (first, second) = (open_tab("/"), open_tab("/"))
+  shelve_one(first)
+  for tab in [first, second] { tab.click("Wait for spring") }
+  for tab in [first, second] { tab.click("Go on to spring") }
+  wait(1s)
+  expect text_of(first, ".sky h2") == "Spring 1624"
+}
