@@ -8,6 +8,7 @@ import ./play
 import ./views/album
 import ./views/beds
 import ./views/card
+import ./views/carrying
 import ./views/daybook
 import ./views/ending
 import ./views/help
@@ -69,7 +70,11 @@ view Page() {
 
 view Garden() {
   <div class="garden" on.keydown.escape={card.close()}>
-    <div class="outdoors">
+    <div
+      class="outdoors"
+      on.touchmove={if carrying.carried is not none { event.prevent_default() }}
+    >
+      <carrying.BulbInHand/>
       <beds.Scene/>
       <div class="shed"><beds.Shelf/><seeds.Trays/></div>
     </div>

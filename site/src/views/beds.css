@@ -65,6 +65,7 @@
   height: var(--plot-height);
   padding: 0 3px 4px;
   border-radius: 6px;
+  user-select: none;
 }
 .plot::before {
   content: "";
@@ -76,11 +77,13 @@
 }
 .plot:hover { background: #ffffff14 }
 .plot[aria-pressed=true] { background: #ffe9a833; box-shadow: inset 0 0 0 2px var(--gold) }
+.plot.aimed, .shelf.aimed { box-shadow: inset 0 0 0 3px var(--gold) }
 .plot:focus-visible { outline: 2px solid #fff; outline-offset: -4px }
 .plot.at-risk { background: radial-gradient(closest-side, #d8453a55, transparent) }
 
 .picture { position: relative; flex: 1; width: 100%; min-height: 0 }
 .picture :global(.plant) { position: absolute; inset: auto 0 -4px; width: 100%; height: 116%; pointer-events: none }
+.carried { opacity: 0.3 }
 .lifted { position: absolute; inset: 4% 0 0 }
 .lifted :global(.bulb) { width: 100%; height: 100% }
 

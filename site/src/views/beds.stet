@@ -11,6 +11,7 @@ import ../rules/game
 import ../rules/garden { Tulip }
 import ../words
 import ./card
+import ./carrying
 
 pub view Scene() {
   <section class="scene" data-season={play.current.season} aria-label="The garden">
@@ -75,7 +76,9 @@ view PlotButton(plot: Plot) {
     class="plain plot"
     class.at-risk={@is_at_risk}
     aria-pressed={@occupant is not none and @occupant == play.chosen}
+    class.aimed={carrying.aim == :plot(plot)}
     on.click={press()}
+    on.pointerdown={if @occupant is some(id) { carrying.press(id, event) }}
   >
     <span class="sr-only">"Plot {plot + 1}"</span>
     if @occupant is some(id) and @tulip is some(tulip) {
@@ -97,7 +100,7 @@ view PlotButton(plot: Plot) {
 pub view Shelf() {
   live shelved = play.current.garden.shelf()
 
-  <section class="panel shelf" aria-label="The shelf">
+  <section class="panel shelf" class.aimed={carrying.aim == :shelf} aria-label="The shelf">
     <h2>"The shelf"</h2>
     if @shelved.is_empty() {
       <p class="aside">"New bulbs wait here to be planted."</p>
@@ -109,6 +112,7 @@ pub view Shelf() {
             class="plain plot"
             aria-pressed={play.chosen == id}
             on.click={card.toggle(id)}
+            on.pointerdown={carrying.press(id, event)}
           >
             <Lifted id={id} tulip={tulip}/>
           </button>
@@ -145,7 +149,7 @@ view Growing(id: Int, tulip: Tulip) {
 
 // A bulb, with a picture of its flower if that's known.
 view Lifted(id: Int, tulip: Tulip) {
-  <span class="picture">
+  <span class="picture" class.carried={carrying.carried == id}>
     <span class="lifted"><bulb_paint.Drawing bulb={tulip.bulb}/></span>
     <span class="likeness">
       if play.current.known_look(tulip.bulb) is some(look) {
