@@ -9,6 +9,7 @@ import ./rules/bulb
 import ./rules/game { Game }
 import ./rules/garden { Tulip }
 import ./rules/refusal { Refusal }
+import ./rules/varieties { Name }
 import ./words
 
 fn fresh_luck() -> Int { Random.below(1_000_000_000) }
@@ -106,6 +107,8 @@ pub fn compost(id: Int) { _ = attempt(it => it.compost(id)) }
 pub fn buy(lot: Size) {
   if attempt(it => it.buy(lot)) is not none { toasts.show("The bulb is on your shelf.") }
 }
+
+pub fn rename(variety: Int, name: Name) { _ = attempt(it => it.rename(variety, name)) }
 
 pub fn lease_canal_bed() { _ = attempt(it => it.lease_canal_bed()) }
 

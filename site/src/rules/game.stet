@@ -13,7 +13,7 @@ import ./market { Guilders, Ledger, Sale }
 import ./nursery { Nursery, Tray }
 import ./pedlar { Lot }
 import ./refusal { Refusal }
-import ./varieties { Origin, Variety }
+import ./varieties { Name, Origin, Variety }
 
 pub const first_year = 1623
 pub const last_year = 1637
@@ -159,6 +159,8 @@ pub fn Game.lease_canal_bed(edit self) {
   @pay(lease_price)
   @garden.lease_canal_bed()
 }
+
+pub fn Game.rename(edit self, variety: Int, name: Name) { @varieties[variety].name = name }
 
 // Ends the spring.
 pub fn Game.lift(edit self) {

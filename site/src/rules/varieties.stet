@@ -2,7 +2,9 @@
 import json { Json }
 import ./genes { Look }
 
-pub type Name = Text where 1 <= it.char_count() <= 24
+pub const longest_name = 24
+
+pub type Name = Text where 1 <= it.char_count() <= longest_name
 
 pub type Origin = inherited | bought(Look) | raised(mother: Int, father: Int, sown: Int)
 

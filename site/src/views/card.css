@@ -13,8 +13,7 @@
 .portrait :global(.plant) { width: 100%; height: 100% }
 .portrait :global(.bulb) { position: absolute; right: 0; bottom: 0; width: 27% }
 
-hgroup { text-align: center }
-h2 { font-size: 1.55rem; font-style: italic; font-weight: 400; line-height: 1.2; overflow-wrap: anywhere }
+.heading { text-align: center }
 
 .scale { display: grid; grid-template-columns: 4.3rem 1fr; gap: 0.5rem; align-items: center; padding-bottom: 0.9rem; white-space: nowrap }
 .beam { position: relative; height: 0.55rem; border: 1px solid var(--faded-ink); background: var(--desk) }
@@ -45,7 +44,6 @@ dt { color: var(--faded-ink); font-variant: small-caps }
   }
   .portrait { grid-row: span 2; height: 6.2rem }
   .portrait :global(.bulb) { display: none }
-  hgroup { padding-right: 2rem; text-align: start }
-  h2 { font-size: 1.25rem }
+  .heading { padding-right: 2rem; text-align: start }
   dl, .choices { grid-column: 1 / -1; font-size: 0.88rem }
 }

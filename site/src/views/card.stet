@@ -7,6 +7,7 @@ import ../rules/bulb { Bulb }
 import ../rules/garden { Tulip }
 import ../rules/genes { Look, Streak }
 import ../words
+import ./naming
 import ./seeds
 
 pub fn toggle(id: Int) {
@@ -34,12 +35,12 @@ pub view Card(id: Int, tulip: Tulip) {
       <Icon name={icons.x}/>
     </button>
     <Portrait id={id} tulip={tulip}/>
-    <hgroup>
-      <h2>{words.bulb_title(play.current, tulip.bulb)}</h2>
+    <div class="heading">
+      <naming.Title bulb={tulip.bulb}/>
       <p class="aside">
         if @look is some(look) { {words.describe(look)} } else { "Nobody has seen its flower yet" }
       </p>
-    </hgroup>
+    </div>
     <Scale bulb={tulip.bulb}/>
     <dl>
       <dt>"Health"</dt>

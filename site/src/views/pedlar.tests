@@ -20,7 +20,7 @@ test "a lot is paid for once, and arrives on the shelf as it was pictured" {
   tab.double_click(css(".lot:nth-child(3) button"))
   expect text_of(tab, "#purse") == "ƒ853" and tab.is_disabled("Yours")
   tab.click(css(".shelf .plot"))
-  expect text_of(tab, "#card hgroup")
+  expect text_of(tab, "#card .heading")
     == "Admirael Bolwerk Feathered scarlet on white, cupped petals"
 }
 

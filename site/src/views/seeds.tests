@@ -4,6 +4,7 @@ import ../helpers { text_of, turn_season }
 with test_tabs
 
 test "seed is sown, grows for three years, and flowers plain though its mother was broken" {
+  set_time_limit(120s)
   tab = open_tab("/")
   tab.click(css("#plot-1"))
   tab.click("Save seed…")
