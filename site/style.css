@@ -47,12 +47,15 @@ h1, h2, h3, p, ul, ol, dl, dd, figure { margin: 0 }
 .masthead h1 { font-size: 1.6rem; font-style: italic; font-weight: 400; letter-spacing: 0 }
 .masthead [role=tablist] { margin: 0; border: 0; box-shadow: none }
 .masthead [role=tab] { color: #d8c9a8; font-size: 1.05rem; font-variant: small-caps; letter-spacing: 0.04em }
-.masthead [role=tab][aria-selected=true] { border-color: var(--gold); color: var(--gold) }
+.masthead [role=tab][aria-selected=true] { box-shadow: inset 0 -2px var(--gold); color: var(--gold) }
 .masthead .ghost { color: #d8c9a8 }
-.masthead .ghost:hover, .masthead [role=tab]:hover { background: #ffffff18 }
+.masthead .ghost:hover { background: #ffffff18 }
 .masthead .ghost:disabled { opacity: 0.4 }
 .purse { margin-inline-start: auto; font-variant: small-caps }
 .purse b { color: var(--gold); font-size: 1.4rem; font-variant: normal }
+
+/* Notices go over the skyline, where they are out of the way of the card's buttons. */
+.toasts { --toasts-inset: 4.5rem auto auto 30%; width: 19rem }
 
 main { max-width: 90rem; margin-inline: auto; padding: 0.8rem 1rem }
 
@@ -71,8 +74,18 @@ main { max-width: 90rem; margin-inline: auto; padding: 0.8rem 1rem }
 @media (width < 960px) {
   main { padding: 0.5rem }
   .garden { grid-template-columns: minmax(0, 1fr) }
+  .garden:has(#card) { padding-bottom: 50dvh }
+  .masthead { column-gap: 0.8rem }
+  .masthead .ghost { padding-inline: 0.5rem }
 }
 
 @media (width < 640px) {
+  :root { --plot-height: 5.6rem }
   .shed { grid-template-columns: minmax(0, 1fr) }
+  .masthead { display: grid; grid-template-columns: 1fr auto auto; gap: 0 0.3rem; padding: 0.3rem 0.7rem }
+  .masthead h1 { font-size: 1.35rem }
+  .purse { grid-area: 1 / 2 / auto / span 2; white-space: nowrap }
+  .masthead .ghost { justify-self: end }
+  .masthead .words { position: absolute; clip-path: inset(50%); width: 1px; overflow: hidden }
+  .toasts { --toasts-inset: 0.3rem auto auto 0.3rem; width: 15rem }
 }

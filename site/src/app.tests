@@ -49,3 +49,16 @@ test "the help gives what each trait is worth" {
   tab.click("Back to the garden")
   expect tab.count(css("dialog")) == 0
 }
+
+test "each page fits a phone, and the card leaves its buttons in sight" {
+  tab = open_tab("/")
+  tab.resize(360, 740)
+  tab.click(css("#plot-5"))
+  button = tab.bounding_box("Sell for ƒ22")
+  expect button.y + button.height <= 740.0
+  tab.click("Sell for ƒ22")
+  for room in ["Garden", "Catalog", "Ledger"] {
+    tab.click(room)
+    expect not tab.overflows_horizontally(css("html"))
+  }
+}

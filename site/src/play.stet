@@ -90,7 +90,7 @@ fn is_done_planting() -> Bool {
 pub fn sell(id: Int) {
   price = attempt(it => it.sell(id)) else return
   choose(none)
-  toasts.show("Sold for {words.money(price)}.", kind: :success)
+  toasts.show("Sold for {words.money(price)}.", kind: :success, duration: 2s)
 }
 
 pub fn sow(mother: Int, father: Int) { _ = attempt(it => it.sow(mother, father)) }
@@ -105,7 +105,9 @@ pub fn move(id: Int, to: Plot?) {
 pub fn compost(id: Int) { _ = attempt(it => it.compost(id)) }
 
 pub fn buy(lot: Size) {
-  if attempt(it => it.buy(lot)) is not none { toasts.show("The bulb is on your shelf.") }
+  if attempt(it => it.buy(lot)) is not none {
+    toasts.show("The bulb is on your shelf.", duration: 2s)
+  }
 }
 
 pub fn rename(variety: Int, name: Name) { _ = attempt(it => it.rename(variety, name)) }

@@ -6,3 +6,7 @@
 .house.pale { fill: #c3a48c }
 .windows { fill: #f7eed6; opacity: 0.8 }
 .sails { rotate: 24deg }
+
+@media (width < 640px) {
+  .cloud { display: none }
+}

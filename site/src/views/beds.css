@@ -21,7 +21,7 @@
   display: flex;
   align-items: start;
   justify-content: space-between;
-  height: 7rem;
+  height: clamp(7rem, 9vw, 8.4rem);
   padding: 0.8rem 1.1rem;
   background: linear-gradient(var(--sky), var(--haze));
 }
@@ -75,11 +75,12 @@
   border-radius: 50%;
   background: #0003;
 }
-.plot:hover { background: #ffffff14 }
-.plot[aria-pressed=true] { background: #ffe9a833; box-shadow: inset 0 0 0 2px var(--gold) }
+[data-season=spring] .plot:has(:global(.flower)) { background-image: radial-gradient(closest-side at 50% 34%, #ffe9b840, transparent) }
+.plot:hover { background-color: #ffffff14 }
+.plot[aria-pressed=true] { background-color: #ffe9a833; box-shadow: inset 0 0 0 2px var(--gold) }
 .plot.aimed, .shelf.aimed { box-shadow: inset 0 0 0 3px var(--gold) }
 .plot:focus-visible { outline: 2px solid #fff; outline-offset: -4px }
-.plot.at-risk { background: radial-gradient(closest-side, #d8453a55, transparent) }
+.plot.at-risk { background-image: radial-gradient(closest-side, #d8453a55, transparent) }
 
 .picture { position: relative; flex: 1; width: 100%; min-height: 0 }
 .picture :global(.plant) { position: absolute; inset: auto 0 -4px; width: 100%; height: 116%; pointer-events: none }
@@ -135,16 +136,33 @@
 }
 
 .meadow {
+  position: relative;
   grid-column: 1 / -1;
   display: grid;
   gap: 0.4rem;
   place-content: center;
   justify-items: center;
   border-radius: 6px;
-  background: repeating-linear-gradient(100deg, #0000 0 34px, #ffffff0d 0 68px), linear-gradient(#52723c, #5d7d43);
+  background: linear-gradient(#4c6b38, #5d7d43);
   color: #fff;
 }
-.meadow button:disabled { opacity: 0.75 }
+.meadow > :not(svg) { position: relative }
+.meadow p { padding-inline: 0.5rem; background: #527240; box-shadow: 0 0 8px 6px #527240 }
+.meadow svg { position: absolute; inset: 0; width: 100%; height: 100% }
+.tuft { fill: none; stroke: #86a561; stroke-linecap: round }
+.daisy { fill: #e9c84e; stroke: #f6f0d8; stroke-width: 2.4; stroke-dasharray: 1.2 0.7 }
+.meadow button:disabled { background: #c9c89f; opacity: 1 }
+
+/* Each spring the plants come up, and then the buds open one after another along the bed. */
+@media (prefers-reduced-motion: no-preference) {
+  .picture :global(.plant) { transform-origin: bottom; animation: sprout 0.6s ease-out backwards; transition: rotate 0.4s }
+  .picture :global(.opening) { animation: open 0.9s calc(0.35s + var(--along) * 0.12s) ease-out backwards }
+  .scene .lifted { animation: lift 0.5s ease-out }
+  .plot:hover :global(.plant) { rotate: 3deg }
+}
+@keyframes sprout { from { scale: 0.3 0 } }
+@keyframes open { from { scale: 0.3 0.65; filter: sepia(1) hue-rotate(40deg) } }
+@keyframes lift { from { opacity: 0; translate: 0 30% } }
 
 .boards {
   --plot-height: 5.2rem;

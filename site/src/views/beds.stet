@@ -47,6 +47,17 @@ view BedRow(bed: Bed) {
 
 view Meadow() {
   <div class="meadow">
+    <svg aria-hidden="true">
+      <pattern id="grass" width="137" height="71" patternUnits="userSpaceOnUse">
+        <path
+          class="tuft"
+          d="M16 24l-4-8m4 8v-11m0 11l4-8M70 60l-4-8m4 8v-11m0 11l4-8M112 34l-3-7m3 7l3-8"
+        />
+        <circle class="daisy" cx="52" cy="19" r="2.4"/>
+        <circle class="daisy" cx="119" cy="58" r="2.4"/>
+      </pattern>
+      <rect width="100%" height="100%" fill="url(#grass)"/>
+    </svg>
     <p>"Six more plots lie fallow by the canal."</p>
     <button disabled={play.current.purse() < game.lease_price} on.click={play.lease_canal_bed()}>
       "Lease them for {words.money(game.lease_price)}"
@@ -74,6 +85,7 @@ view PlotButton(plot: Plot) {
   <button
     id="plot-{plot}"
     class="plain plot"
+    style.--along={plot % beds.plots_per_bed}
     class.at-risk={@is_at_risk}
     aria-pressed={@occupant is not none and @occupant == play.chosen}
     class.aimed={carrying.aim == :plot(plot)}

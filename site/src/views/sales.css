@@ -1,2 +1,4 @@
-.named { display: inline-flex; gap: 0.6rem; align-items: center; font-style: italic }
+.book { --row-background: var(--paper) }
+.book :global(:is(th, td)) { background: var(--paper) }
+.named { display: flex; gap: 0.6rem; align-items: center; font-style: italic }
 .named :global(.head) { flex: none; width: 2.3rem }

@@ -24,11 +24,11 @@ fn rows(game: Game) -> List<Row> {
 pub view Sales() {
   live ledger = play.current.ledger
   live columns = [
-    data_table.column("year", "Year"),
-    data_table.column("tulip", "Tulip"),
+    data_table.column("year", "Year", width: 90),
+    data_table.column("tulip", "Tulip", width: 290),
     data_table.column("pattern", "Pattern"),
-    data_table.column("paid", "Sold for", numeric: true),
-    data_table.column("today", "The next would fetch", numeric: true),
+    data_table.column("paid", "Sold for", width: 110, numeric: true),
+    data_table.column("today", "The next would fetch", width: 190, numeric: true),
   ]
   live table = data_table.table(rows(play.current), row => "{row.bulb}", @columns, is_paged: false)
 
@@ -41,7 +41,7 @@ pub view Sales() {
       </p>
     </hgroup>
   </header>
-  <div class="panel">
+  <div class="panel book">
     <data_table.Table
       table={@table}
       label="Sales"

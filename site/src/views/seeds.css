@@ -3,7 +3,7 @@
 .pollen p { margin-top: 0.5rem }
 
 .fathers { display: grid; grid-template-columns: repeat(auto-fill, minmax(5.6rem, 1fr)); gap: 0.4rem; margin-block: 0.8rem }
-.father { display: grid; gap: 0.2rem; padding: 0.5rem; border: 1px solid var(--rule); font-size: 0.9rem; font-style: italic; text-align: center; overflow-wrap: anywhere }
+.father { display: grid; grid-template-columns: 100%; align-content: start; gap: 0.2rem; padding: 0.5rem; border: 1px solid var(--rule); font-size: 0.9rem; font-style: italic; text-align: center; overflow-wrap: anywhere }
 .father:hover { background: var(--secondary) }
 
 .trays { display: grid; grid-template-columns: repeat(3, minmax(0, 1fr)); gap: 0.4rem; padding: 0; list-style: none }
