@@ -1,6 +1,6 @@
 // Puts the season's events into words.
 import ./rules/catalog { Bloom }
-import ./rules/game { Game }
+import ./rules/game { Game, last_year }
 import ./rules/journal { Event }
 import ./words
 
@@ -9,10 +9,20 @@ pub data Item { text: Text, bloom: Bloom? = none }
 pub fn of_season(game: Game) -> List<Item> {
   entries = game.journal.filter(entry => entry.year == game.year and entry.season == game.season)
   events = entries.map(entry => entry.event)
-  events.filter_map(event => flower_news(game, event))
+  last_call(game)
+    + events.filter_map(event => flower_news(game, event))
     + losses(game, events)
     + seedlings(events)
     + warning(game)
+}
+
+fn last_call(game: Game) -> List<Item> {
+  if game.year != last_year or game.season != :spring { return [] }
+  [
+    Item {
+      text: "The taverns are uneasy. This is the last spring that counts, so sell what you can.",
+    },
+  ]
 }
 
 fn flower_news(game: Game, event: Event) -> Item? {

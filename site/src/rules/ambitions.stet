@@ -9,7 +9,7 @@ pub table Ambition | label: Str                                | hint: Str {
   raise            | "Flower a seedling"                       | "Save seed in spring. It's always clean, and it takes three years."
   debut            | "Sell a broken tulip of your own raising" | "Divide a seedling before you break it, or it will be the last of its line."
   fortune          | "Sell one flower for ƒ1,000"              | "Deep colors, white grounds and parrot petals all raise the price. Cross them."
-  sable            | "Flower a black tulip"                    | "No pedlar has one. Now and then, a plum tulip's seed comes a shade deeper."
+  sable            | "Flower a sable tulip"                    | "No pedlar has a black one. Now and then, a plum tulip's seed comes a shade deeper."
 }
 
 pub fn Ambition.is_met(self, game: Game) -> Bool {

@@ -19,7 +19,10 @@ const names: List<Text> = [
   "Marrel", "Leyster", "Delft", "Winkel", "Verijck", "Otto", "Nieuwburger", "Jacot", "Fama",
   "Zomerschoon", "Bellaert", "van Hoorn", "Spinnekop", "Duc van Tol", "Morillon", "Clusius",
   "Lacquer", "Meerman", "de Goyer", "Alkmaar", "Ruysch", "Bosschaert", "van Rijn", "Sweerts",
-  "Merian", "Vianen",
+  "Merian", "Vianen", "Hals", "Saenredam", "Ruisdael", "Ostade", "Heda", "Claesz", "van Damme",
+  "Quackel", "Bartholomeus", "Garret", "Pauw", "Heemstede", "Lisse", "Hillegom", "Spaarne",
+  "Bloemendaal", "Zandvoort", "Naarden", "Veere", "Zierikzee", "Medemblik", "Edam", "Kampen",
+  "Zutphen",
 ]
 
 // Once the names run out, they're used again with a number.
@@ -28,4 +31,4 @@ pub fn usual_name(variety: Size) -> Name {
   Name(if round == 1 { name } else { "{name} {round}" })
 }
 
-expect usual_name(0) == "Gouda" and usual_name(39) == "Vianen" and usual_name(41) == "Liefkens 2"
+expect usual_name(0) == "Gouda" and usual_name(39) == "Vianen" and usual_name(65) == "Liefkens 2"

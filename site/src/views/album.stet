@@ -25,6 +25,12 @@ fn bulbs_left(plate: Plate) -> Int {
   play.current.garden.tulips.count((_, tulip) => plate.shows(tulip.bulb.variety, tulip.bulb.look()))
 }
 
+fn has_clean_sister(plate: Plate) -> Bool {
+  play.current.garden.tulips.any(
+    (_, tulip) => tulip.bulb.variety == plate.first.variety and not tulip.bulb.is_sick()
+  )
+}
+
 fn title(plate: Plate) -> Text {
   words.title(play.current, plate.first.variety, plate.first.look)
 }
@@ -100,6 +106,10 @@ view PlateDialog(plate: Plate, on.close) {
         <p id="history">
           "{words.origin(play.current, plate.first.variety)} "
           match bulbs_left(plate) {
+            0
+              if has_clean_sister(
+                plate
+              ) => "None is left, but its clean sister would break the same way."
             0 => "It lives on only in this book."
             left => "You have {left.with_noun("bulb", "bulbs")}."
           }

@@ -28,11 +28,24 @@ test "a lost pattern keeps each bloom, with what was offered for it and what was
   tab.click("Lost")
   expect tab.texts(css(".figures")) == ["1623–1624 · ƒ492"]
   tab.click(css("#plate-1"))
-  expect text_of(tab, "#history") == "From Aunt Griet's garden. It lives on only in this book."
+  expect text_of(tab, "#history")
+    == "From Aunt Griet's garden. None is left, but its clean sister would break the same way."
   expect tab.texts(css(".blooms li"))
     == ["1623 · ƒ492 sold ƒ492", "1623 · ƒ492", "1624 · ƒ328 sold ƒ328"]
   tab.click("Close")
   expect tab.count(css("dialog")) == 0
+}
+
+test "a plate tells how many bulbs are left, if any" {
+  var game = Game(1)
+  _ = game.sell(3)
+  tab = open_game(game)
+  tab.click("Catalog")
+  tab.click(css("#plate-3"))
+  expect text_of(tab, "#history") == "From Aunt Griet's garden. It lives on only in this book."
+  tab.click("Close")
+  tab.click(css("#plate-2"))
+  expect text_of(tab, "#history") == "From Aunt Griet's garden. You have 2 bulbs."
 }
 
 test "the book shows the very bloom that stood in the garden" {

@@ -108,7 +108,7 @@ fn health(bulb: Bulb) -> Text {
   if bulb.is_sick() {
     "Sick. It will cost {bulb.toll()} azen this year, and more each year after."
   } else {
-    "Clean, and {bulb.genes.vigor.name}."
+    "Clean and {bulb.genes.vigor.name}. It stores {bulb.genes.vigor.gain} azen a year."
   }
 }
 

@@ -37,6 +37,14 @@ test "the last spring's sales count in the reckoning, and later ones don't" {
     == "You left the trade with ƒ1,135, for a room over the chandler's."
 }
 
+test "the player is warned that time is running out" {
+  tab = open_game(last_spring())
+  expect tab.texts(css(".news li"))[0].contains("This is the last spring that counts")
+  tab.click(css("#plot-4"))
+  tab.click("Save seed…")
+  expect tab.is_visible("They'll flower too late for the trade, which ends in 1637.")
+}
+
 test "a new garden replaces the old one only once that's confirmed" {
   tab = open_game(last_spring())
   turn_season(tab)

@@ -1,6 +1,7 @@
 .pollen { width: min(36rem, 100% - 1.5rem); max-width: none }
 .pollen h2 { font-size: 1.4rem; font-style: italic; font-weight: 400 }
 .pollen p { margin-top: 0.5rem }
+.pollen .late { color: var(--madder) }
 
 .fathers { display: grid; grid-template-columns: repeat(auto-fill, minmax(5.6rem, 1fr)); gap: 0.4rem; margin-block: 0.8rem }
 .father { display: grid; grid-template-columns: 100%; align-content: start; gap: 0.2rem; padding: 0.5rem; border: 1px solid var(--rule); font-size: 0.9rem; font-style: italic; text-align: center; overflow-wrap: anywhere }

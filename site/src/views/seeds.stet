@@ -2,6 +2,7 @@
 import widgets/dialog
 import ../paint/tulip as tulip_paint
 import ../play
+import ../rules/game
 import ../rules/garden { Tulip }
 import ../rules/nursery { Tray }
 import ../rules/bulb
@@ -17,6 +18,9 @@ pub view PollenDialog(mother_id: Int, mother: Tulip, on.close) {
     <p class="aside">
       "The pod costs this bulb {bulb.seed_cost} azen, and it can't be sold this spring."
     </p>
+    if is_too_late() {
+      <p class="late">"They'll flower too late for the trade, which ends in {game.last_year}."</p>
+    }
     <div class="fathers">
       for (id, father) in play.current.pollen_for(mother_id) key id {
         <button
@@ -36,6 +40,10 @@ pub view PollenDialog(mother_id: Int, mother: Tulip, on.close) {
     </div>
     <footer><button on.click={on.close()}>"Cancel"</button></footer>
   </dialog.Dialog>
+}
+
+fn is_too_late() -> Bool {
+  play.current.fortune is none and play.current.year + nursery.years_to_flower > game.last_year
 }
 
 pub view Trays() {
