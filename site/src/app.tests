@@ -62,3 +62,17 @@ test "each page fits a phone, and the card leaves its buttons in sight" {
     expect not tab.overflows_horizontally(css("html"))
   }
 }
+
+test "a damaged save gives a new garden" {
+  tab = open_tab("/")
+  turn_season(tab)
+  saved = tab.stored(:local, "game") else panic("the game wasn't saved")
+  tab.store(:local, "game", saved.replace(`"plot":1,`, `"plot":0,`))
+  tab.reload()
+  expect text_of(tab, ".sky h2") == "Spring 1623"
+}
+
+test "random clicking breaks nothing" {
+  set_time_limit(180s)
+  open_tab("/").run_random_steps(80)
+}

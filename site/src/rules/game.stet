@@ -9,7 +9,7 @@ import ./garden { Garden, Roll, Tulip }
 import ./genes { Look }
 import ./inheritance
 import ./journal { Entry, Event, Season }
-import ./market { Guilders, Ledger, Sale }
+import ./market { Guilders, Ledger }
 import ./nursery { Nursery, Tray }
 import ./pedlar { Lot }
 import ./refusal { Refusal }
@@ -68,6 +68,10 @@ pub fn Game.known_look(self, bulb: Bulb) -> Look? {
 
 // Sells a flower, and the bulb under it.
 pub fn Game.sell(edit self, id: Int) -> Guilders {
+  claim succeeds
+    == ((old @garden).tulips.get(id) is some(was)
+      and (old self).is_in_flower(was)
+      and not was.is_seeding)
   claim if fails { identical(self, old self) }
   claim if succeeds {
     @purse() == old @purse() + result and not @garden.tulips.has(id)
@@ -75,7 +79,6 @@ pub fn Game.sell(edit self, id: Int) -> Guilders {
 
   claim if succeeds {
     (old @garden).tulips.get(id) is some(tulip)
-      and (old self).is_in_flower(tulip)
       and result == market.price(tulip.bulb.look(), (old @ledger).sold_like(tulip.bulb.look()))
   }
 
@@ -115,6 +118,12 @@ pub fn Game.divide(edit self, id: Int) -> Int {
       and (old @garden).tulips.get(id) is some(was)
       and was.bulb.weight >= 200)
   claim if fails { identical(self, old self) }
+  claim if succeeds {
+    (old @garden).tulips.get(id) is some(mother)
+      and @garden.tulips.get(result) is some(born)
+      and born.bulb.genes == mother.bulb.genes
+      and born.bulb.health == mother.bulb.health
+  }
 
   @check_autumn()
   variety = @garden.tulip(id).bulb.variety
@@ -169,6 +178,11 @@ pub fn Game.lift(edit self) {
     (old @garden).tulips.has(id) or not tulip.bulb.is_sick()
   }
 
+  // A tray is emptied only when next spring will be the third since it was sown.
+  claim if succeeds {
+    @nursery.trays == (old @nursery).trays.filter(tray => @year + 1 - tray.sown < 3)
+  }
+
   @check_spring()
   before = copy @garden
   @season = :autumn
@@ -192,7 +206,14 @@ pub fn Game.wait_for_spring(edit self) {
   // Every flower that opens is painted, with the price that it would fetch.
   claim if succeeds {
     every id, tulip in @garden.tulips {
-      if tulip.will_flower() { @catalog.blooms.has(@bloom_of(id, tulip)) }
+      if tulip.will_flower() {
+        any bloom in @catalog.blooms {
+          bloom.bulb == id
+            and bloom.year == @year
+            and bloom.look == tulip.bulb.look()
+            and bloom.price == @ledger.offer(bloom.look)
+        }
+      }
     }
   }
 
@@ -226,7 +247,7 @@ fn Game.first_flowerings(self) -> List<Event> {
   debuts.map((id, tulip) => Event.first_flowered(id, tulip.bulb.variety))
 }
 
-pub fn Game.is_unseen_seedling(self, variety: Int) -> Bool {
+fn Game.is_unseen_seedling(self, variety: Int) -> Bool {
   @varieties[variety].origin is :raised(_, _, _)
     and not @catalog.blooms.any(bloom => bloom.variety == variety)
 }

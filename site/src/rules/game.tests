@@ -1,4 +1,5 @@
 import json
+import ./beds { Plot }
 import ./refusal { Refusal }
 
 // These are the ids of some of the first garden's bulbs.
@@ -127,4 +128,48 @@ test "each of the pedlar's lots can be bought once, and he has new ones the next
   game.lift()
   expect game.lots() != first_lots
   game.buy(2)
+}
+
+// A move names bulbs by their places in the garden, so that it nearly always names real ones.
+type Move = sell(u8) | sow(u8, u8) | divide(u8) | move(u8, Plot?) | compost(u8) | buy(u8) | lease
+
+fn Game.make(edit self, move: Move) {
+  ids = @garden.tulips.keys() + [-1]
+  match move {
+    :sell(place) => _ = @sell(ids[place % ids.size])
+    :sow(mother, father) => @sow(ids[mother % ids.size], ids[father % ids.size])
+    :divide(place) => _ = @divide(ids[place % ids.size])
+    :move(place, to) => @move(ids[place % ids.size], to)
+    :compost(place) => @compost(ids[place % ids.size])
+    :buy(lot) => @buy(lot % 4)
+    :lease => @lease_canal_bed()
+  }
+}
+
+test "any play leaves a true catalog, and a game that can be saved" (
+  luck: u16,
+  seasons: [List<Move>; 12],
+) {
+  var game = Game(luck), blooms_seen = 0
+  for moves in seasons {
+    blooms_seen += game.garden.tulips.count((_, tulip) => game.is_in_flower(tulip))
+    expect game.catalog.blooms.size == blooms_seen
+    for move in moves {
+      before = copy game
+      game.make(move) catch _ { expect game == before }
+    }
+
+    if game.season == :spring { game.lift() } else { game.wait_for_spring() }
+  }
+
+  for bloom in game.catalog.blooms {
+    if game.varieties[bloom.variety].origin is :raised(_, _, sown) { expect bloom.year >= sown + 3 }
+  }
+
+  expect game.ledger.sales.all(
+    sale => game.catalog.blooms.any(
+      bloom => (bloom.bulb, bloom.year, bloom.look) == (sale.bulb, sale.year, sale.look)
+    )
+  )
+  expect json.try_decode<Game>(json.encode(game)) == game
 }
