@@ -1,6 +1,7 @@
 import test_tabs { css, open_tab }
 import ../helpers { open_game, text_of }
 import ../rules/game { Game }
+import ../rules/gardeners
 
 with test_tabs
 
@@ -54,4 +55,13 @@ test "the book shows the very bloom that stood in the garden" {
   expect streaks is not none and streaks != tab.attribute(css("#plot-1 .marks:nth-of-type(3)"), "d")
   tab.click("Catalog")
   expect tab.attribute(css("#plate-1 .marks:nth-of-type(3)"), "d") == streaks
+}
+
+test "a whole game's catalog has a plate for each pattern of each variety" {
+  set_time_limit(120s)
+  game = gardeners.played(:breeder, 0, 1637)
+  tab = open_game(game)
+  tab.click("Catalog")
+  expect tab.count(css(".plate"))
+    == Set.of(game.catalog.blooms.map(it => (it.variety, it.look))).size
 }

@@ -82,3 +82,13 @@ test "a clean tulip's streak is told only if its variety has broken before" {
   tab.click(css("#plot-2"))
   expect text_of(tab, "#promise") == "ƒ168 to ƒ369, by how it breaks."
 }
+
+test "the drawings follow the bulb's weight and health" {
+  tab = open_tab("/")
+  expect tab.count(css("#plot-1 .mottle")) == 2 and tab.count(css("#plot-5 .mottle")) == 0
+  tab.click(css("#plot-5"))
+  expect tab.attribute(css(".load"), "style")?.contains("width: 42%") == true
+  expect text_of(tab, "#health") == "Clean and steady. It stores 80 azen a year."
+  turn_season(tab)
+  expect tab.count(css(".plot .blemish")) == 3 and tab.count(css(".plot .offset")) == 5
+}

@@ -1,0 +1,52 @@
+import ./rules/game { Game }
+
+fn texts(game: Game) -> List<Text> { of_season(game).map(item => item.text) }
+
+fn pass_year(edit game: Game) {
+  game.wait_for_spring()
+  game.lift()
+}
+
+// The first autumn, with only these bulbs kept.
+fn keeping(ids: [Int]) -> Game {
+  var game = Game(1)
+  game.lift()
+  for id in 0..9 {
+    if not ids.has(id) { game.compost(id) }
+  }
+
+  game
+}
+
+test "a garden of sick bulbs is warned, and the end of a variety is told" {
+  var game = keeping([1, 5])
+  game.move(5, none)
+  pass_year(edit game)
+  expect texts(game) == [
+    "You've lost 1 bulb of Brabanson, and have no more.",
+    "Every bulb you have is sick, and will dwindle. Save seed while they still flower.",
+  ]
+}
+
+test "a bulb that's too light to flower shows the sickness in its leaves" {
+  var game = keeping([0, 1, 3, 5])
+  game.move(game.divide(3), 7)
+  game.wait_for_spring()
+  expect texts(game) == ["van der Eyck has mottled leaves. It has caught the sickness."]
+}
+
+test "seedlings are announced when they're ready, and again at their first flowering alone" {
+  var game = Game(1)
+  game.sow(3, 3)
+  game.lift()
+  for _ in 0..2 { pass_year(edit game) }
+  expect texts(game) == ["3 seedlings have left their trays, ready to plant."]
+
+  debut = "Your seedling Bolwerk is in flower for the first time."
+  game.move(9, 11)
+  game.wait_for_spring()
+  expect texts(game).has(debut)
+  game.lift()
+  game.wait_for_spring()
+  expect not texts(game).has(debut)
+}
