@@ -7,6 +7,7 @@ const small_broken = 0
 const large_broken = 1
 const beside_broken = 2
 const too_small = 6
+const parrot = 7
 
 fn first_autumn(luck: Int = 1) -> Game {
   var game = Game(luck)
@@ -101,6 +102,17 @@ test "seed from two broken parents is clean, and first flowers after three years
       .filter(entry => entry.event is :first_flowered(_, _))
       .map(entry => entry.event)
     == [:first_flowered(9, 5)]
+}
+
+test "a pod's seeds take after the pollen's flower as well as their mother" {
+  var forms = Set<genes.Form>()
+  for luck in 0..10 {
+    var game = Game(luck)
+    game.sow(large_broken, parrot)
+    for seed in game.nursery.trays[0].seeds { forms.add(seed.form) }
+  }
+
+  expect forms.size == 2 and forms.has(:cup) and forms.has(:parrot)
 }
 
 test "a flower that's left to seed can give pollen, but can't be sold or sown again" {

@@ -37,6 +37,15 @@ test "a lost pattern keeps each bloom, with what was offered for it and what was
   expect tab.count(css("dialog")) == 0
 }
 
+test "a bloom that's sold after its twin shows both its opening price and the lower one" {
+  var game = Game(1)
+  for id in [1, 0] { _ = game.sell(id) }
+  tab = open_game(game)
+  tab.click("Catalog")
+  tab.click(css("#plate-1"))
+  expect tab.texts(css(".blooms li")) == ["1623 · ƒ492 sold ƒ328", "1623 · ƒ492 sold ƒ492"]
+}
+
 test "a plate tells how many bulbs are left, if any" {
   var game = Game(1)
   _ = game.sell(3)

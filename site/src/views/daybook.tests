@@ -50,3 +50,18 @@ test "a breeder meets ambitions that a keeper doesn't" {
   expect tab.count(css(".met")) == 3
   expect open_game(gardeners.played(:breeder, 0, 1636)).count(css(".met")) >= 5
 }
+
+test "a plum tulip isn't dark enough to count as sable" {
+  var game = Game(1)
+  _ = game.sell(0)
+  game.lift()
+  game.buy(1)
+  game.move(9, 3)
+  game.wait_for_spring()
+  tab = open_game(game)
+  expect tab.count(css("#plot-3 [data-color=plum]")) == 1
+  expect not tab.texts(css(".met")).has("Flower a sable tulip (done)")
+  expect open_game(gardeners.played(:breeder, 0, 1636))
+    .texts(css(".met"))
+    .has("Flower a sable tulip (done)")
+}
