@@ -190,6 +190,7 @@ pub fn Game.lift(edit self) {
   @garden.lift()
   @note_all(journal.withered(before, @garden))
   for (origin, seed) in @nursery.take_ready(@year + 1).flat_map(tray => tray.seedlings()) {
+    // Shelving a seedling leaves the older bulbs alone, and adds only a clean one.
     invariant garden.keeps_lineage(@garden, before) and @garden.next_id >= before.next_id
     invariant every id, tulip in @garden.tulips {
       before.tulips.has(id) or not tulip.bulb.is_sick()
