@@ -11,6 +11,7 @@ pub fn of_season(game: Game) -> List<Item> {
   events = entries.map(entry => entry.event)
   last_call(game)
     + events.filter_map(event => flower_news(game, event))
+    + quiet_spring(game, events)
     + losses(game, events)
     + seedlings(events)
     + warning(game)
@@ -39,6 +40,16 @@ fn flower_news(game: Game, event: Event) -> Item? {
     }
     else => none
   }
+}
+
+// A spring with no news shows off its dearest flower instead.
+fn quiet_spring(game: Game, events: [Event]) -> List<Item> {
+  if game.season != :spring or not events.is_empty() { return [] }
+  blooms = game.catalog.blooms.filter(bloom => bloom.year == game.year)
+  bloom =
+    blooms.max_by(it => it.price) else return [Item { text: "Nothing is in flower this year." }]
+  pride = words.title(game, bloom.variety, bloom.look)
+  [Item { text: "Nothing has broken this year. The finest to open was {pride}.", bloom }]
 }
 
 fn bloom_of(game: Game, id: Int) -> Bloom? {

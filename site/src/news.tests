@@ -50,3 +50,11 @@ test "seedlings are announced when they're ready, and again at their first flowe
   game.wait_for_spring()
   expect not texts(game).has(debut)
 }
+
+test "a quiet spring names its dearest flower, if there is one" {
+  var game = keeping([2, 3, 7]), bare = keeping([])
+  game.wait_for_spring()
+  bare.wait_for_spring()
+  expect texts(game)[0] == "Nothing has broken this year. The finest to open was van der Eyck."
+  expect texts(bare)[0] == "Nothing is in flower this year."
+}
