@@ -38,6 +38,13 @@ pub type Game {
 }
   // The gardener is never in debt.
   claim @spent <= first_purse + @ledger.sales.sum(sale => sale.price)
+  // Every variety that's named can be looked up. A save that names any other is refused.
+  claim every _, tulip in @garden.tulips { 0 <= tulip.bulb.variety < @varieties.size }
+  claim every variety in @varieties { variety.origin.has_parents_among(@varieties.size) }
+  claim every tray in @nursery.trays { tray.origin().has_parents_among(@varieties.size) }
+  claim every bloom in @catalog.blooms { 0 <= bloom.variety < @varieties.size }
+  claim every sale in @ledger.sales { 0 <= sale.variety < @varieties.size }
+  claim every entry in @journal { 0 <= entry.event.variety() < @varieties.size }
   // No move changes a bulb's genes, cures it, or takes a bloom out of the catalog.
   claim every method { garden.keeps_lineage(@garden, old @garden) }
   claim every method { catalog.continues(@catalog, old @catalog) }
@@ -254,6 +261,8 @@ fn Game.is_unseen_seedling(self, variety: Int) -> Bool {
 }
 
 fn Game.add_variety(edit self, origin: Origin) -> Int {
+  proved require origin.has_parents_among(@varieties.size)
+
   number = @varieties.size
   @varieties.push(Variety { name: varieties.usual_name(number), origin })
   number
@@ -284,9 +293,15 @@ fn Game.pay(edit self, price: Guilders) {
   @spent += price
 }
 
-fn Game.note(edit self, event: Event) { @note_all([event]) }
+fn Game.note(edit self, event: Event) {
+  proved require 0 <= event.variety() < @varieties.size
+
+  @note_all([event])
+}
 
 fn Game.note_all(edit self, events: [Event]) {
+  proved require every event in events { 0 <= event.variety() < @varieties.size }
+
   @journal += events.map(event => Entry { year: @year, season: @season, event })
 }
 

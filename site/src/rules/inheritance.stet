@@ -33,8 +33,12 @@ pub fn first_varieties() -> List<Variety> {
 }
 
 pub fn first_garden() -> Garden {
+  claim every _, tulip in result.tulips { 0 <= tulip.bulb.variety < strains.size }
+
   var garden = Garden()
   for (plot, bulb) in plantings {
+    invariant every _, tulip in garden.tulips { 0 <= tulip.bulb.variety < strains.size }
+
     garden.move(garden.shelve(bulb), plot) catch _ { panic("the first garden breaks the rules") }
   }
 

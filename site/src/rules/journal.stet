@@ -14,6 +14,13 @@ pub type Event =
   | left_nursery(variety: Int)
   | first_flowered(bulb: Int, variety: Int)
 
+pub fn Event.variety(self) -> Int {
+  match self {
+    :divided(variety) | :withered(variety) | :left_nursery(variety) => variety
+    :broke(_, variety) | :first_flowered(_, variety) => variety
+  }
+}
+
 pub data Entry { year: Int, season: Season, event: Event }
 
 pub Entry is Json

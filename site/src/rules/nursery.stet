@@ -14,9 +14,9 @@ pub data Tray { mother: Int, father: Int, sown: Int, seeds: List<Genes> }
 
 pub fn Tray.flowering_year(self) -> Int { @sown + years_to_flower }
 
-pub fn Tray.seedlings(self) -> List<(Origin, Genes)> {
-  @seeds.map(seed => (Origin.raised(@mother, @father, @sown), seed))
-}
+pub fn Tray.origin(self) -> Origin { :raised(@mother, @father, @sown) }
+
+pub fn Tray.seedlings(self) -> List<(Origin, Genes)> { @seeds.map(seed => (@origin(), seed)) }
 
 pub type Nursery { pub readonly trays: List<Tray> = [] }
   claim @trays.size <= tray_count

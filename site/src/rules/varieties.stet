@@ -8,6 +8,12 @@ pub type Name = Text where 1 <= it.char_count() <= longest_name
 
 pub type Origin = inherited | bought(Look) | raised(mother: Int, father: Int, sown: Int)
 
+// Whether its parents, if it has any, are among the first `count` varieties.
+pub fn Origin.has_parents_among(self, count: Int) -> Bool {
+  :raised(mother, father, _) = self else return true
+  0 <= mother < count and 0 <= father < count
+}
+
 pub data Variety { name: Name, origin: Origin }
 
 pub Variety is Json
