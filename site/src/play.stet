@@ -19,7 +19,12 @@ var first_luck = fresh_luck()
 // Undo reaches back to the start of the season, and never over another tab's move.
 var history = undo.History<Game>.new()
 
-live saved = storage.slot("game", Game(@first_luck), on.outside_change: @history.clear())
+live saved = storage.slot(
+  "game",
+  Game(@first_luck),
+  from_text: game.from_save,
+  on.outside_change: @history.clear(),
+)
 
 pub live current = @saved.value
 pub live can_undo = @history.can_undo()

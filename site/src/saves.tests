@@ -1,8 +1,8 @@
 // A save may have been damaged, or edited by hand. The page either refuses it or can draw it.
 import json
-import test_tabs { open_tab }
-import ./helpers { text_of }
-import ./rules/game { Game }
+import test_tabs { css, open_tab }
+import ./helpers { open_game, text_of, turn_season }
+import ./rules/game { Game, from_save }
 
 // The spring of 1626, with something of each kind that a save can hold.
 fn busy_game() -> Game {
@@ -40,7 +40,7 @@ fn with_number(saved: Str, field: Str, skipped: Int, number: Int) -> Text {
 // Which of the numbers can stand in that place, in a save that's still read.
 fn accepted(field: Str, skipped: Int, numbers: [Int]) -> List<Int> {
   saved = json.encode(busy_game())
-  numbers.filter(it => json.try_decode<Game>(with_number(saved, field, skipped, it)) is not none)
+  numbers.filter(it => from_save(with_number(saved, field, skipped, it)) is not none)
 }
 
 // Each place where a save names a variety.
@@ -55,9 +55,74 @@ test "a save is refused if anything in it names a variety that doesn't exist" {
   for (field, skipped) in mentions { expect accepted(field, skipped, [-1, 0, 8, 9]) == [0, 8] }
 }
 
-test "a bulb of no variety gives a new garden, and not a blank one" with test_tabs {
+test "a damaged save gives a new garden, and not a blank one" with test_tabs {
+  (field, number) = each(("variety", 99), ("year", Int.max_value()))
   tab = open_tab("/")
-  tab.store(:local, "game", with_number(json.encode(busy_game()), "variety", 0, 99))
+  tab.store(:local, "game", with_number(json.encode(busy_game()), field, 0, number))
   tab.reload()
   expect text_of(tab, ".sky h2") == "Spring 1623" and text_of(tab, "#plot-0 .name") == "Gouda"
+}
+
+const billion = 1_000_000_000
+
+test "a save is refused if a date, an id, an age or a price in it is impossible" {
+  expect busy_game().garden.next_id == 14
+  expect accepted("year", 0, [1625, 1626, billion, billion + 1]) == [1626, billion]
+  expect accepted("next_id", 0, [13, 14, billion, billion + 1]) == [14, billion]
+  expect accepted("tulips", 0, [-1, 0, 14]) == [0]
+  expect accepted("sick", 0, [-1, 0, 100, 101]) == [0, 100]
+  for field in ["sown", "blooms", "sales"] {
+    expect accepted(field, 0, [1622, 1623, 1626, 1627]) == [1623, 1626]
+  }
+
+  for field in ["blooms", "sales"] { expect accepted(field, 1, [-1, 0, 13, 14]) == [0, 13] }
+  expect accepted("sales", 3, [3049, 3050]) == [3049]
+}
+
+// Each of the save's numbers in turn is made as large or as small as can be.
+test "only numbers that no sum depends on can be huge in a save that's read" {
+  saved = json.encode(busy_game())
+  var names = Set<Text>()
+  for at in 1..saved.size {
+    if not digits.has(saved[at]) or digits.has(saved[at - 1]) { continue }
+    for huge in [Int.min_value(), Int.max_value()] {
+      damaged = "{saved[..at]}{huge}{saved[saved.skip(at, digits)..]}"
+      if from_save(damaged) is not none { names.add(name_before(saved, at)) }
+    }
+  }
+
+  // These are the luck, a variety's year of sowing, a bloom's price and the journal's years and
+  // ids.
+  expect names == Set.of(["luck", "raised", "price", "year", "broke", "first_flowered"])
+}
+
+fn name_before(saved: Str, at: Int) -> Text {
+  [.., name, _] = saved[..at].split('"').list() else panic("the number has no name")
+  name
+}
+
+test "a save whose numbers are all at their limits can be drawn and played" with test_tabs {
+  set_time_limit(120s)
+  var saved = json.encode(busy_game())
+  for (field, skipped) in [
+    ("luck", 0), ("raised", 2), ("blooms", 3), ("journal", 0), ("broke", 0),
+  ] {
+    saved = with_number(saved, field, skipped, Int.max_value())
+  }
+
+  saved = with_number(with_number(saved, "year", 0, billion - 1), "next_id", 0, billion - 3)
+  saved = with_number(with_number(saved, "tulips", 0, billion - 4), "sick", 0, 100)
+  tab = open_game(json.decode<Game>(saved))
+  tab.click(css("#plot-1"))
+  expect text_of(tab, "#outlook") == "Left here, it will wither in 999999999."
+  tab.click("Catalog")
+  tab.click(css("#plate-1"))
+  tab.click("Close")
+  tab.click("Garden")
+  for _ in 0..2 {
+    turn_season(tab)
+    if tab.is_visible("Go on to spring") { tab.click("Go on to spring") }
+  }
+
+  expect text_of(tab, ".sky h2") == "Spring 1000000000"
 }

@@ -35,10 +35,14 @@ pub type Bulb {
   pub readonly health: Health,
   pub readonly weight: Weight,
 }
+  claim is_survivable(@health)
   // Nothing changes a bulb's genes, and nothing cures it.
   claim every method { descends_from(self, old self) }
 
 pub Bulb is Json
+
+// The sickness kills long before this, so a save that says otherwise is damaged.
+pub fn is_survivable(health: Health) -> Bool { health is :clean | :sick(0..=100) }
 
 pub fn descends_from(later: Bulb, earlier: Bulb) -> Bool {
   later.variety == earlier.variety
@@ -47,6 +51,8 @@ pub fn descends_from(later: Bulb, earlier: Bulb) -> Bool {
 }
 
 pub fn Bulb.new(variety: Int, genes: Genes, weight: Weight, health: Health = :clean) -> Bulb {
+  require is_survivable(health)
+
   Bulb { variety, genes, health, weight }
 }
 
@@ -96,6 +102,7 @@ pub fn Bulb.toll(self) -> Int {
 
 // The bulb as it will be when it's next lifted, or none if it will have withered.
 pub fn Bulb.after_year(self, keeping: Keeping) -> Bulb? {
+  claim never panics
   claim if result is some(later) { descends_from(later, self) and later.is_sick() == @is_sick() }
 
   // A healthy bulb in the ground never dies or loses weight, even if it sets seed.

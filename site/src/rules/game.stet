@@ -45,6 +45,15 @@ pub type Game {
   claim every bloom in @catalog.blooms { 0 <= bloom.variety < @varieties.size }
   claim every sale in @ledger.sales { 0 <= sale.variety < @varieties.size }
   claim every entry in @journal { 0 <= entry.event.variety() < @varieties.size }
+  claim @year >= first_year
+  // Each record is of a year that has come, and of a bulb that has been in the garden.
+  claim every tray in @nursery.trays { first_year <= tray.sown <= @year }
+  claim every bloom in @catalog.blooms {
+    first_year <= bloom.year <= @year and 0 <= bloom.bulb < @garden.next_id
+  }
+  claim every sale in @ledger.sales {
+    first_year <= sale.year <= @year and 0 <= sale.bulb < @garden.next_id
+  }
   // No move changes a bulb's genes, cures it, or takes a bloom out of the catalog.
   claim every method { garden.keeps_lineage(@garden, old @garden) }
   claim every method { catalog.continues(@catalog, old @catalog) }
@@ -60,6 +69,15 @@ pub fn Game.new(luck: Int) -> Game {
 
   game.paint_blooms()
   game
+}
+
+// No play counts this many years or bulbs, and far larger counts would overflow.
+const greatest_count = 1_000_000_000
+
+// Returns none if the save is damaged.
+pub fn from_save(text: Str) -> Game? {
+  game = try json.try_decode<Game>(text)
+  if game.year <= greatest_count and game.garden.next_id <= greatest_count { game } else { none }
 }
 
 pub fn Game.purse(self) -> Int { first_purse + @ledger.takings() - @spent }

@@ -41,7 +41,8 @@ pub type Garden {
     every other, b in @tulips { id == other or a.plot is none or a.plot != b.plot }
   }
   claim every _, tulip in @tulips { is_leased(tulip.plot, @has_canal_bed) }
-  claim every id, _ in @tulips { id < @next_id }
+  claim @next_id >= 0
+  claim every id, _ in @tulips { 0 <= id < @next_id }
   claim every method { keeps_lineage(self, old self) }
 
 pub Garden is Json

@@ -3,13 +3,15 @@
 import json { Json }
 import ./genes { Look }
 
+const greatest_price = 3049
+
 pub type Guilders = Int where it >= 0
 
 pub data Sale { year: Int, bulb: Int, variety: Int, look: Look, price: Guilders }
 
 // What the first flower of its kind fetches.
 pub fn worth(look: Look) -> Guilders {
-  claim 10 <= result <= 3049
+  claim 10 <= result <= greatest_price
 
   streak_percent = look.streak?.percent else 100
   look.color.worth * look.ground.percent * look.form.percent * streak_percent / 1_000_000
@@ -35,6 +37,7 @@ pub proof fn streaks_are_worth_ten_times_more(plain: Look, broken: Look) {
 
 // Every sale that's been made, oldest first.
 pub type Ledger { pub readonly sales: List<Sale> = [] }
+  claim every sale in @sales { sale.price <= greatest_price }
 
 pub Ledger is Json
 
