@@ -62,7 +62,12 @@ pub fn Bulb.from_seed(variety: Int, genes: Genes) -> Bulb {
   Bulb(variety, genes, seedling_weight)
 }
 
-pub fn Bulb.is_sick(self) -> Bool { @health is :sick(_) }
+pub fn Bulb.is_sick(self) -> Bool {
+  claim result == (@health != :clean)
+
+  @health is :sick(_)
+}
+
 pub fn Bulb.can_flower(self) -> Bool { @weight >= flowering_weight }
 pub fn Bulb.can_divide(self) -> Bool { @weight >= dividing_weight }
 pub fn Bulb.look(self) -> Look { @genes.look(@is_sick()) }

@@ -57,6 +57,8 @@ pub type Game {
   // No move changes a bulb's genes, cures it, or takes a bloom out of the catalog.
   claim every method { garden.keeps_lineage(@garden, old @garden) }
   claim every method { catalog.continues(@catalog, old @catalog) }
+  // A clean bulb sickens only when spring comes.
+  claim every pub method except [wait_for_spring] { garden.spares_the_clean(@garden, old @garden) }
 
 pub Game is Json
 
@@ -229,6 +231,11 @@ pub fn Game.lift(edit self) {
 
 // Ends the autumn.
 pub fn Game.wait_for_spring(edit self) {
+  // The sickness spares the shelf and the distant plots, and is no worse for a second bite.
+  claim every id, was in (old @garden).tulips {
+    if was.bulb.is_sick() or (old @garden).is_out_of_reach(was) { @garden.tulips.get(id) == was }
+  }
+
   // Every flower that opens is painted, with the price that it would fetch.
   claim if succeeds {
     every id, tulip in @garden.tulips {

@@ -169,6 +169,9 @@ test "any play leaves a true catalog, and a game that can be saved" (
     for move in moves {
       before = copy game
       game.make(move) catch _ { expect game == before }
+      for id, was in before.garden.tulips {
+        if game.garden.tulips.get(id) is some(now) { expect now.bulb.health == was.bulb.health }
+      }
     }
 
     if game.season == :spring { game.lift() } else { game.wait_for_spring() }

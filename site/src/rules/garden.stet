@@ -54,6 +54,22 @@ pub spec fn keeps_lineage(later: Garden, earlier: Garden) -> Bool {
   }
 }
 
+// Each bulb that was clean before still is.
+pub spec fn spares_the_clean(later: Garden, earlier: Garden) -> Bool {
+  every id, was in earlier.tulips {
+    if later.tulips.get(id) is some(now) and now.bulb.is_sick() { was.bulb.is_sick() }
+  }
+}
+
+// The tulip is on the shelf, or three or more plots from every sick one.
+pub spec fn Garden.is_out_of_reach(self, tulip: Tulip) -> Bool {
+  every _, other in @tulips {
+    if other.bulb.is_sick() and other.plot is some(from) and tulip.plot is some(to) {
+      beds.are_far_apart(from, to)
+    }
+  }
+}
+
 fn is_leased(plot: Plot?, has_canal_bed: Bool) -> Bool {
   has_canal_bed or beds.bed_of(plot else return true) != :canal
 }
@@ -164,6 +180,10 @@ pub fn Garden.spread_sickness(edit self, rolls: [Roll]) {
       and now.bulb.is_sick() == (was.bulb.is_sick() or (old self).is_bitten(was, rolls))
   }
 
+  claim every id, was in old @tulips {
+    if was.bulb.is_sick() or (old self).is_out_of_reach(was) { @tulips.get(id) == was }
+  }
+
   before = copy self
   for _, edit tulip in @tulips {
     if before.is_bitten(tulip, rolls) { tulip.bulb.infect() }
@@ -177,12 +197,7 @@ fn Garden.is_bitten(self, tulip: Tulip, rolls: [Roll]) -> Bool {
 // Whatever the dice say, a clean line is safe if it's kept far from every sick bulb.
 pub proof fn distance_is_safe(garden: Garden, tulip: Tulip, rolls: [Roll]) {
   require rolls.size == beds.plot_count
-  require every _, other in garden.tulips {
-    if other.bulb.is_sick() and other.plot is some(from) and tulip.plot is some(to) {
-      beds.are_far_apart(from, to)
-    }
-  }
-
+  require garden.is_out_of_reach(tulip)
   claim not garden.is_bitten(tulip, rolls)
 }
 
