@@ -59,6 +59,10 @@ pub type Game {
   claim every method { catalog.continues(@catalog, old @catalog) }
   // A clean bulb sickens only when spring comes.
   claim every pub method except [wait_for_spring] { garden.spares_the_clean(@garden, old @garden) }
+  // Only these moves bring a bulb, take one away or change its weight, and each says how.
+  claim every pub method except [divide, buy, lift] { garden.has_all_of(old @garden, @garden) }
+  claim every pub method except [sell, compost, lift] { garden.has_all_of(@garden, old @garden) }
+  claim every pub method except [divide, lift] { garden.keeps_weights(@garden, old @garden) }
 
 pub Game is Json
 
@@ -109,6 +113,8 @@ pub fn Game.sell(edit self, id: Int) -> Guilders {
       and result == market.price(tulip.bulb.look(), (old @ledger).sold_like(tulip.bulb.look()))
   }
 
+  claim garden.differs_only_in(@garden, old @garden, [id])
+
   bulb = @free_flower(id).bulb
   @garden.remove(id)
   @ledger.sell(@year, id, bulb.variety, bulb.look())
@@ -150,6 +156,14 @@ pub fn Game.divide(edit self, id: Int) -> Int {
       and @garden.tulips.get(result) is some(born)
       and born.bulb.genes == mother.bulb.genes
       and born.bulb.health == mother.bulb.health
+      and born.bulb.variety == mother.bulb.variety
+      and @garden.tulips.get(id) is some(rest)
+      and born.bulb.weight + rest.bulb.weight == mother.bulb.weight
+  }
+
+  claim if succeeds {
+    not (old @garden).tulips.has(result)
+      and garden.differs_only_in(@garden, old @garden, [id, result])
   }
 
   @check_autumn()
@@ -160,11 +174,18 @@ pub fn Game.divide(edit self, id: Int) -> Int {
 }
 
 pub fn Game.move(edit self, id: Int, to: Plot?) {
+  claim if fails { identical(self, old self) }
+  claim if succeeds { @season == :autumn and @garden.tulips.get(id)?.plot == to }
+
   @check_autumn()
   @garden.move(id, to)
 }
 
 pub fn Game.compost(edit self, id: Int) {
+  claim succeeds == (old @season == :autumn and (old @garden).tulips.has(id))
+  claim if fails { identical(self, old self) } else { not @garden.tulips.has(id) }
+  claim garden.differs_only_in(@garden, old @garden, [id])
+
   @check_autumn()
   _ = @garden.tulip(id)
   @garden.remove(id)
@@ -180,6 +201,7 @@ pub fn Game.lots(self) -> List<Lot> {
 
 pub fn Game.buy(edit self, number: Size) {
   claim if fails { identical(self, old self) }
+  claim garden.differs_only_in(@garden, old @garden, [old @garden.next_id])
 
   @check_autumn()
   lot = @lots().get(number) else fail Refusal.lot_is_gone
@@ -200,6 +222,11 @@ pub fn Game.rename(edit self, variety: Int, name: Name) { @varieties[variety].na
 
 // Ends the spring.
 pub fn Game.lift(edit self) {
+  // Each bulb has its year's growth, or withers.
+  claim if succeeds {
+    every id, was in (old @garden).tulips { @garden.tulips.get(id) == was.lifted() }
+  }
+
   // The bulbs that appear now are seedlings, and none of them is sick, whatever its parents were.
   claim every id, tulip in @garden.tulips {
     (old @garden).tulips.has(id) or not tulip.bulb.is_sick()
@@ -219,6 +246,7 @@ pub fn Game.lift(edit self) {
   for (origin, seed) in @nursery.take_ready(@year + 1).flat_map(tray => tray.seedlings()) {
     // Shelving a seedling leaves the older bulbs alone, and adds only a clean one.
     invariant garden.keeps_lineage(@garden, before) and @garden.next_id >= before.next_id
+    invariant every id, was in before.tulips { @garden.tulips.get(id) == was.lifted() }
     invariant every id, tulip in @garden.tulips {
       before.tulips.has(id) or not tulip.bulb.is_sick()
     }

@@ -7,15 +7,25 @@ import ./refusal { Refusal }
 // A tulip with no plot is on the shelf.
 pub data Tulip { bulb: Bulb, plot: Plot? = none, is_seeding: Bool = false }
 
-pub fn Tulip.will_flower(self) -> Bool { @plot is not none and @bulb.can_flower() }
+pub fn Tulip.will_flower(self) -> Bool {
+  claim result == (@plot is not none and @bulb.weight >= 100)
+
+  @plot is not none and @bulb.can_flower()
+}
 
 pub fn Tulip.keeping(self) -> Keeping {
+  claim (result == :shelved) == (@plot is none)
+  claim (result is :seeding(_)) == (@plot is not none and @is_seeding)
+
   richness = beds.bed_of(@plot else return :shelved).richness
   if @is_seeding { :seeding(richness) } else { :planted(richness) }
 }
 
 // The tulip at the end of its year, or none if it has withered.
 pub fn Tulip.lifted(self) -> Tulip? {
+  claim result?.bulb == @bulb.after_year(@keeping())
+  claim if result is some(later) { later.plot == @plot and not later.is_seeding }
+
   Tulip { bulb: try @bulb.after_year(@keeping()), plot: @plot }
 }
 
@@ -58,6 +68,24 @@ pub spec fn keeps_lineage(later: Garden, earlier: Garden) -> Bool {
 pub spec fn spares_the_clean(later: Garden, earlier: Garden) -> Bool {
   every id, was in earlier.tulips {
     if later.tulips.get(id) is some(now) and now.bulb.is_sick() { was.bulb.is_sick() }
+  }
+}
+
+// Each bulb that's in both gardens weighs the same in each.
+pub spec fn keeps_weights(later: Garden, earlier: Garden) -> Bool {
+  every id, was in earlier.tulips {
+    if later.tulips.get(id) is some(now) { now.bulb.weight == was.bulb.weight }
+  }
+}
+
+pub spec fn has_all_of(garden: Garden, other: Garden) -> Bool {
+  every id, _ in other.tulips { garden.tulips.has(id) }
+}
+
+// No tulip but these has come, gone or changed.
+pub spec fn differs_only_in(later: Garden, earlier: Garden, ids: [Int]) -> Bool {
+  every id: Int {
+    ids.has(id) or later.tulips.get(id) == earlier.tulips.get(id)
   }
 }
 
@@ -204,6 +232,7 @@ pub proof fn distance_is_safe(garden: Garden, tulip: Tulip, rolls: [Roll]) {
 // Gives each bulb its year's growth, and clears away those that have withered.
 pub fn Garden.lift(edit self) {
   claim every id, was in old @tulips { @tulips.get(id)?.bulb == was.bulb.after_year(was.keeping()) }
+  claim every id, was in old @tulips { @tulips.get(id) == was.lifted() }
   claim every id, _ in @tulips { (old @tulips).has(id) }
 
   var lifted = Map<Int, Tulip>()
