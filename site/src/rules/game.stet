@@ -63,6 +63,11 @@ pub type Game {
   claim every pub method except [divide, buy, lift] { garden.has_all_of(old @garden, @garden) }
   claim every pub method except [sell, compost, lift] { garden.has_all_of(@garden, old @garden) }
   claim every pub method except [divide, lift] { garden.keeps_weights(@garden, old @garden) }
+  // Only turning the season passes time, and only sowing and lifting touch the trays.
+  claim every pub method except [lift, wait_for_spring] {
+    @year == old @year and @season == old @season
+  }
+  claim every pub method except [sow, lift] { identical(@nursery, old @nursery) }
 
 pub Game is Json
 
@@ -88,7 +93,11 @@ pub fn from_save(text: Str) -> Game? {
 
 pub fn Game.purse(self) -> Int { first_purse + @ledger.takings() - @spent }
 
-pub fn Game.is_in_flower(self, tulip: Tulip) -> Bool { @season == :spring and tulip.will_flower() }
+pub fn Game.is_in_flower(self, tulip: Tulip) -> Bool {
+  claim result == (@season == :spring and tulip.plot is not none and tulip.bulb.weight >= 100)
+
+  @season == :spring and tulip.will_flower()
+}
 
 // How a bulb will flower, if the gardener has any way of knowing.
 pub fn Game.known_look(self, bulb: Bulb) -> Look? {
@@ -122,8 +131,30 @@ pub fn Game.sell(edit self, id: Int) -> Guilders {
 
 // Sows a pod from one flower, with the pollen of another or its own. The mother can't then be sold.
 pub fn Game.sow(edit self, mother_id: Int, father_id: Int) {
+  claim succeeds
+    == ((old @garden).tulips.get(mother_id) is some(mother)
+      and (old @garden).tulips.get(father_id) is some(father)
+      and (old self).is_in_flower(mother)
+      and (old self).is_in_flower(father)
+      and not mother.is_seeding
+      and old @nursery.trays.size < 3)
   claim if fails { identical(self, old self) }
-  claim if succeeds { @nursery.trays.last()?.sown == some(@year) }
+
+  // One tray is added, with three seeds, and each is a cross of the two flowers that were chosen.
+  claim if succeeds {
+    (old @garden).tulips.get(mother_id) is some(mother)
+      and (old @garden).tulips.get(father_id) is some(father)
+      and @nursery.trays.last() is some(tray)
+      and @nursery.trays == old @nursery.trays + [tray]
+      and tray.mother == mother.bulb.variety
+      and tray.father == father.bulb.variety
+      and tray.sown == @year
+      and tray.seeds.size == 3
+      and tray.seeds.all(seed => genes.is_cross_of(seed, mother.bulb.genes, father.bulb.genes))
+  }
+
+  claim if succeeds { @garden.tulips.get(mother_id)?.is_seeding == true }
+  claim garden.differs_only_in(@garden, old @garden, [mother_id])
 
   mother = @free_flower(mother_id).bulb
   father = @flower(father_id).bulb
@@ -222,6 +253,9 @@ pub fn Game.rename(edit self, variety: Int, name: Name) { @varieties[variety].na
 
 // Ends the spring.
 pub fn Game.lift(edit self) {
+  claim succeeds == (old @season == :spring)
+  claim if fails { identical(self, old self) } else { @season == :autumn and @year == old @year }
+
   // Each bulb has its year's growth, or withers.
   claim if succeeds {
     every id, was in (old @garden).tulips { @garden.tulips.get(id) == was.lifted() }
@@ -259,6 +293,13 @@ pub fn Game.lift(edit self) {
 
 // Ends the autumn.
 pub fn Game.wait_for_spring(edit self) {
+  claim succeeds == (old @season == :autumn)
+  claim if fails {
+    identical(self, old self)
+  } else {
+    @season == :spring and @year == old @year + 1
+  }
+
   // The sickness spares the shelf and the distant plots, and is no worse for a second bite.
   claim every id, was in (old @garden).tulips {
     if was.bulb.is_sick() or (old @garden).is_out_of_reach(was) { @garden.tulips.get(id) == was }

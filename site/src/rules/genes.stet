@@ -59,14 +59,7 @@ pub fn Look.is_broken(self) -> Bool { @streak is not none }
 // A seed takes each trait from one parent or the other. One seed in five is a sport, whose color is
 // a shade deeper.
 pub fn cross(mother: Genes, father: Genes, edit luck: random.Rng) -> Genes {
-  claim any parent in [mother, father] {
-    result.color == parent.color or result.color == parent.color.deeper
-  }
-
-  claim result.ground == mother.ground or result.ground == father.ground
-  claim result.form == mother.form or result.form == father.form
-  claim result.streak == mother.streak or result.streak == father.streak
-  claim result.vigor == mother.vigor or result.vigor == father.vigor
+  claim is_cross_of(result, mother, father)
 
   color = either(mother.color, father.color, edit luck)
   Genes {
@@ -76,6 +69,14 @@ pub fn cross(mother: Genes, father: Genes, edit luck: random.Rng) -> Genes {
     streak: either(mother.streak, father.streak, edit luck),
     vigor: either(mother.vigor, father.vigor, edit luck),
   }
+}
+
+pub spec fn is_cross_of(seed: Genes, mother: Genes, father: Genes) -> Bool {
+  [mother.color, mother.color.deeper, father.color, father.color.deeper].has(seed.color)
+    and (seed.ground == mother.ground or seed.ground == father.ground)
+    and (seed.form == mother.form or seed.form == father.form)
+    and (seed.streak == mother.streak or seed.streak == father.streak)
+    and (seed.vigor == mother.vigor or seed.vigor == father.vigor)
 }
 
 fn either<T: Copy>(first: T, second: T, edit luck: random.Rng) -> T {
