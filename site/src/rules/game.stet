@@ -6,7 +6,7 @@ import ./beds { Plot }
 import ./bulb { Bulb }
 import ./catalog { Bloom, Catalog }
 import ./garden { Garden, Roll, Tulip }
-import ./genes { Look }
+import ./genes { Genes, Look }
 import ./inheritance
 import ./journal { Entry, Event, Season }
 import ./market { Guilders, Ledger }
@@ -271,13 +271,26 @@ pub fn Game.lift(edit self) {
     @nursery.trays == (old @nursery).trays.filter(tray => @year + 1 - tray.sown < 3)
   }
 
+  // Every seed of those trays reaches the shelf with its own genes, as a new variety that's heavy
+  // enough to flower. Nothing else does.
+  spec ripe = (old @nursery).seedlings_for(old @year + 1)
+  claim if succeeds { @garden.next_id == old @garden.next_id + ripe.size }
+  claim if succeeds { @has_shelved(ripe, old @garden.next_id, old @varieties.size) }
+  claim every id, _ in @garden.tulips { (old @garden).tulips.has(id) or id >= old @garden.next_id }
+
   @check_spring()
   before = copy @garden
   @season = :autumn
   if @year == last_year { @fortune = @purse() }
   @garden.lift()
   @note_all(journal.withered(before, @garden))
-  for (origin, seed) in @nursery.take_ready(@year + 1).flat_map(tray => tray.seedlings()) {
+  seedlings = @nursery.take_ready(@year + 1).flat_map(tray => tray.seedlings())
+  prove seedlings == ripe
+  for at, (origin, seed) in seedlings {
+    invariant @garden.next_id == before.next_id + at and @varieties.size == old @varieties.size + at
+    invariant @has_shelved(seedlings[..at], before.next_id, old @varieties.size)
+    invariant every id, _ in @garden.tulips { before.tulips.has(id) or id >= before.next_id }
+
     // Shelving a seedling leaves the older bulbs alone, and adds only a clean one.
     invariant garden.keeps_lineage(@garden, before) and @garden.next_id >= before.next_id
     invariant every id, was in before.tulips { @garden.tulips.get(id) == was.lifted() }
@@ -288,6 +301,23 @@ pub fn Game.lift(edit self) {
     variety = @add_variety(origin)
     _ = @garden.shelve(Bulb.from_seed(variety, seed))
     @note(:left_nursery(variety))
+  }
+}
+
+// The seedlings are on the shelf, with ids and varieties that count up from the given ones.
+spec fn Game.has_shelved(
+  self,
+  seedlings: [(Origin, Genes)],
+  first_id: Int,
+  first_variety: Int,
+) -> Bool {
+  every at, (origin, seed) in seedlings {
+    @garden.tulips.get(first_id + at) is some(tulip)
+      and tulip.plot is none
+      and tulip.bulb.genes == seed
+      and tulip.bulb.weight >= 100
+      and tulip.bulb.variety == first_variety + at
+      and @varieties.get(tulip.bulb.variety)?.origin == origin
   }
 }
 

@@ -104,6 +104,26 @@ test "seed from two broken parents is clean, and first flowers after three years
     == [:first_flowered(9, 5)]
 }
 
+test "two trays that ripen together give six seedlings, each with its own seed's genes" {
+  var game = Game(1)
+  game.sow(large_broken, parrot)
+  game.sow(parrot, beside_broken)
+  seeds = game.nursery.trays.flat_map(tray => tray.seeds)
+  expect Set.of(seeds).size == 6
+  for _ in 0..2 {
+    game.lift()
+    game.wait_for_spring()
+  }
+
+  game.sow(3, 3)
+  game.lift()
+  expect List.filled_by(6, at => game.garden.tulips.get(9 + at)?.bulb.genes)
+    == seeds.map(it => some(it))
+  expect game.garden.shelf().size == 6 and game.nursery.trays.map(tray => tray.sown) == [1625]
+  expect game.varieties[5..].map(it => it.origin)
+    == List.filled(3, Origin.raised(0, 4, 1623)) + List.filled(3, Origin.raised(4, 1, 1623))
+}
+
 test "a pod's seeds take after the pollen's flower as well as their mother" {
   var forms = Set<genes.Form>()
   for luck in 0..10 {

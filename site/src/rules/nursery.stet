@@ -35,6 +35,15 @@ pub fn Nursery.sow(edit self, take tray: Tray) {
   @trays.push(tray)
 }
 
+// Each seed that's old enough to flower in the given spring, with where it came from.
+pub spec fn Nursery.seedlings_for(self, spring: Int) -> [(Origin, Genes)] {
+  @trays
+    .filter(tray => spring - tray.sown >= 3)
+    .flat_map(
+      tray => tray.seeds.map(seed => (Origin.raised(tray.mother, tray.father, tray.sown), seed))
+    )
+}
+
 // Empties the trays whose seedlings are old enough to flower in the given spring.
 pub fn Nursery.take_ready(edit self, spring: Int) -> List<Tray> {
   claim result == (old @trays).filter(tray => spring - tray.sown >= 3)
