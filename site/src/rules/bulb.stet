@@ -70,7 +70,12 @@ pub fn Bulb.is_sick(self) -> Bool {
 
 pub fn Bulb.can_flower(self) -> Bool { @weight >= flowering_weight }
 pub fn Bulb.can_divide(self) -> Bool { @weight >= dividing_weight }
-pub fn Bulb.look(self) -> Look { @genes.look(@is_sick()) }
+
+pub fn Bulb.look(self) -> Look {
+  claim result == @genes.look(@health != :clean)
+
+  @genes.look(@is_sick())
+}
 
 pub fn Bulb.infect(edit self) {
   claim @is_sick() and @weight == old @weight

@@ -34,8 +34,38 @@ pub data Plate { key number: Int, first: Bloom, blooms: List<Bloom> }
 
 // The plates are numbered from 1, in the order that they were begun.
 pub fn Catalog.plates(self) -> List<Plate> {
+  // Every bloom has a plate, and only one.
+  claim every bloom in @blooms {
+    any plate in result { are_alike(plate.first, bloom) }
+  }
+
+  claim every later, plate in result {
+    every earlier in 0..later { not are_alike(result[earlier].first, plate.first) }
+  }
+
+  // A plate has all the blooms of its kind, as they were recorded and in that order.
+  claim every at, plate in result {
+    plate.blooms == @blooms.filter(bloom => are_alike(plate.first, bloom))
+      and plate.blooms.first() == plate.first
+      and plate.number == at + 1
+  }
+
   var plates = List<Plate>()
-  for bloom in @blooms {
+  for done, bloom in @blooms {
+    invariant every earlier in @blooms[..done] {
+      any plate in plates { are_alike(plate.first, earlier) }
+    }
+
+    invariant every later, plate in plates {
+      every earlier in 0..later { not are_alike(plates[earlier].first, plate.first) }
+    }
+
+    invariant every at, plate in plates {
+      plate.blooms == @blooms[..done].filter(it => are_alike(plate.first, it))
+        and plate.blooms.first() == plate.first
+        and plate.number == at + 1
+    }
+
     if plates.find_where(plate => plate.shows(bloom.variety, bloom.look)) is some(at) {
       plates[at].blooms.push(bloom)
     } else {
@@ -45,6 +75,8 @@ pub fn Catalog.plates(self) -> List<Plate> {
 
   plates
 }
+
+spec fn are_alike(a: Bloom, b: Bloom) -> Bool { a.variety == b.variety and a.look == b.look }
 
 pub fn Plate.shows(self, variety: Int, look: Look) -> Bool {
   @first.variety == variety and @first.look == look

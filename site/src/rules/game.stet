@@ -57,6 +57,7 @@ pub type Game {
   // No move changes a bulb's genes, cures it, or takes a bloom out of the catalog.
   claim every method { garden.keeps_lineage(@garden, old @garden) }
   claim every method { catalog.continues(@catalog, old @catalog) }
+  claim every pub method except [wait_for_spring] { identical(@catalog, old @catalog) }
   // A clean bulb sickens only when spring comes.
   claim every pub method except [wait_for_spring] { garden.spares_the_clean(@garden, old @garden) }
   // Only these moves bring a bulb, take one away or change its weight, and each says how.
@@ -72,6 +73,8 @@ pub type Game {
 pub Game is Json
 
 pub fn Game.new(luck: Int) -> Game {
+  claim result.has_painted_flowers(0)
+
   var game = Game {
     luck,
     garden: inheritance.first_garden(),
@@ -335,19 +338,7 @@ pub fn Game.wait_for_spring(edit self) {
     if was.bulb.is_sick() or (old @garden).is_out_of_reach(was) { @garden.tulips.get(id) == was }
   }
 
-  // Every flower that opens is painted, with the price that it would fetch.
-  claim if succeeds {
-    every id, tulip in @garden.tulips {
-      if tulip.will_flower() {
-        any bloom in @catalog.blooms {
-          bloom.bulb == id
-            and bloom.year == @year
-            and bloom.look == tulip.bulb.look()
-            and bloom.price == @ledger.offer(bloom.look)
-        }
-      }
-    }
-  }
+  claim if succeeds { @has_painted_flowers(old @catalog.blooms.size) }
 
   @check_autumn()
   before = copy @garden
@@ -361,7 +352,26 @@ pub fn Game.wait_for_spring(edit self) {
   @paint_blooms()
 }
 
+// Every flower that's open is painted, with the price that it would fetch. The catalog has gained
+// nothing else since it had `earlier` blooms.
+spec fn Game.has_painted_flowers(self, earlier: Int) -> Bool {
+  @catalog.blooms.size == earlier + @garden.tulips.count((_, tulip) => tulip.will_flower())
+    and every id, tulip in @garden.tulips {
+      if tulip.will_flower() {
+        any bloom in @catalog.blooms {
+          bloom.bulb == id
+            and bloom.year == @year
+            and bloom.variety == tulip.bulb.variety
+            and bloom.look == tulip.bulb.look()
+            and bloom.price == @ledger.offer(bloom.look)
+        }
+      }
+    }
+}
+
 fn Game.paint_blooms(edit self) {
+  claim @has_painted_flowers(old @catalog.blooms.size)
+
   flowering = @garden.tulips.filter((_, tulip) => tulip.will_flower())
   @catalog.paint(flowering.map((id, tulip) => @bloom_of(id, tulip)))
 }

@@ -2,6 +2,7 @@ import test_tabs { css, open_tab }
 import ../helpers { open_game, text_of }
 import ../rules/game { Game }
 import ../rules/gardeners
+import ../words
 
 with test_tabs
 
@@ -73,4 +74,26 @@ test "a whole game's catalog has a plate for each pattern of each variety" {
   tab.click("Catalog")
   expect tab.count(css(".plate"))
     == Set.of(game.catalog.blooms.map(it => (it.variety, it.look))).size
+}
+
+test "the plates between them show every bloom that's been recorded, with its year and price" {
+  set_time_limit(120s)
+  game = gardeners.played(:breeder, 0, 1630)
+  tab = open_game(game)
+  tab.click("Catalog")
+  var shown = List<Text>()
+  for number in 1..=tab.count(css(".plate")) {
+    tab.click(css("#plate-{number}"))
+    title = text_of(tab, ".record h2")
+    shown += tab.texts(css(".blooms li > span")).map(label => "{title}, {label}")
+    tab.click("Close")
+  }
+
+  recorded = game.catalog.blooms.map(
+    bloom => "{words.title(game, bloom.variety, bloom.look)}, {bloom.year} · ƒ{bloom.price.with_commas()}"
+  )
+  expect shown.sorted() == recorded.sorted()
+
+  // One plate is long, so a list that was cut short would be noticed.
+  expect game.catalog.plates().any(plate => plate.blooms.size > 12)
 }
