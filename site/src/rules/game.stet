@@ -9,7 +9,7 @@ import ./garden { Garden, Roll, Tulip }
 import ./genes { Genes, Look }
 import ./inheritance
 import ./journal { Entry, Event, Season }
-import ./market { Guilders, Ledger }
+import ./market { Guilders, Ledger, Sale }
 import ./nursery { Nursery, Tray }
 import ./pedlar { Lot }
 import ./refusal { Refusal }
@@ -69,6 +69,10 @@ pub type Game {
     @year == old @year and @season == old @season
   }
   claim every pub method except [sow, lift] { identical(@nursery, old @nursery) }
+  // Buyers never forget a sale, and only trading changes the purse.
+  claim every pub method except [sell] { identical(@ledger, old @ledger) }
+  claim every pub method except [buy, lease_canal_bed] { @spent == old @spent }
+  claim every pub method except [lift] { @fortune == old @fortune }
 
 pub Game is Json
 
@@ -94,7 +98,11 @@ pub fn from_save(text: Str) -> Game? {
   if game.year <= greatest_count and game.garden.next_id <= greatest_count { game } else { none }
 }
 
-pub fn Game.purse(self) -> Int { first_purse + @ledger.takings() - @spent }
+pub fn Game.purse(self) -> Int {
+  claim result >= 0
+
+  first_purse + @ledger.takings() - @spent
+}
 
 pub fn Game.is_in_flower(self, tulip: Tulip) -> Bool {
   claim result == (@season == :spring and tulip.plot is not none and tulip.bulb.weight >= 100)
@@ -123,6 +131,21 @@ pub fn Game.sell(edit self, id: Int) -> Guilders {
   claim if succeeds {
     (old @garden).tulips.get(id) is some(tulip)
       and result == market.price(tulip.bulb.look(), (old @ledger).sold_like(tulip.bulb.look()))
+  }
+
+  // The sale is recorded under the pattern that was sold, so it counts against the next like it.
+  claim if succeeds {
+    (old @garden).tulips.get(id) is some(tulip)
+      and @ledger.sales
+        == old @ledger.sales + [
+          Sale {
+            year: @year,
+            bulb: id,
+            variety: tulip.bulb.variety,
+            look: tulip.bulb.look(),
+            price: result,
+          },
+        ]
   }
 
   claim garden.differs_only_in(@garden, old @garden, [id])
@@ -227,6 +250,9 @@ pub fn Game.compost(edit self, id: Int) {
 
 // What the pedlar has this year. He gives his first lot to a gardener who has nothing left to grow.
 pub fn Game.lots(self) -> List<Lot> {
+  claim result.any(lot => lot.price == 0)
+    == (@garden.tulips.is_empty() and @nursery.trays.is_empty())
+
   var dice = @dice(:pedlar)
   var lots = pedlar.lots(edit dice)
   if @garden.tulips.is_empty() and @nursery.trays.is_empty() { lots[0].price = 0 }
@@ -234,7 +260,24 @@ pub fn Game.lots(self) -> List<Lot> {
 }
 
 pub fn Game.buy(edit self, number: Size) {
+  claim succeeds
+    == (old @season == :autumn
+      and not old @lots_bought.has(number)
+      and (old self).lots().get(number) is some(lot)
+      and lot.price <= old @purse())
   claim if fails { identical(self, old self) }
+
+  // The gardener pays what was asked, and gets the bulb that was offered, as a new variety.
+  claim if succeeds {
+    (old self).lots().get(number) is some(lot)
+      and @purse() == old @purse() - lot.price
+      and @lots_bought.has(number)
+      and @garden.tulips.get(old @garden.next_id) is some(bought)
+      and bought.bulb.variety == old @varieties.size
+      and (bought.bulb.genes, bought.bulb.health, bought.bulb.weight)
+        == (lot.genes, lot.health, lot.weight)
+  }
+
   claim garden.differs_only_in(@garden, old @garden, [old @garden.next_id])
 
   @check_autumn()
@@ -247,6 +290,13 @@ pub fn Game.buy(edit self, number: Size) {
 }
 
 pub fn Game.lease_canal_bed(edit self) {
+  claim succeeds == (not old @garden.has_canal_bed and old @purse() >= 800)
+  claim if fails {
+    identical(self, old self)
+  } else {
+    @garden.has_canal_bed and @purse() == old @purse() - 800
+  }
+
   if @garden.has_canal_bed { fail Refusal.already_leased }
   @pay(lease_price)
   @garden.lease_canal_bed()
@@ -258,6 +308,10 @@ pub fn Game.rename(edit self, variety: Int, name: Name) { @varieties[variety].na
 pub fn Game.lift(edit self) {
   claim succeeds == (old @season == :spring)
   claim if fails { identical(self, old self) } else { @season == :autumn and @year == old @year }
+
+  claim if succeeds {
+    @fortune == if @year == 1637 { some(@purse()) } else { old @fortune }
+  }
 
   // Each bulb has its year's growth, or withers.
   claim if succeeds {
