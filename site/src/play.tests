@@ -51,3 +51,22 @@ test "two tabs that answer the same warning turn one season between them" {
   wait(1s)
   expect text_of(first, ".sky h2") == "Spring 1624"
 }
+
+fn start_new_garden(tab: test_tabs.BrowserTab) {
+  tab.click("How to play")
+  tab.click("Start a new garden")
+  tab.click("Dig it all up")
+}
+
+test "each new garden has luck of its own" {
+  tab = open_tab("/")
+  turn_season(tab)
+  var baskets = Set.of([tab.texts(css(".lot"))])
+  for _ in 0..2 {
+    start_new_garden(tab)
+    turn_season(tab)
+    baskets.add(tab.texts(css(".lot")))
+  }
+
+  expect baskets.size == 3
+}

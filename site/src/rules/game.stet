@@ -73,6 +73,7 @@ pub type Game {
   claim every pub method except [sell] { identical(@ledger, old @ledger) }
   claim every pub method except [buy, lease_canal_bed] { @spent == old @spent }
   claim every pub method except [lift] { @fortune == old @fortune }
+  claim every method { @luck == old @luck }
 
 pub Game is Json
 
@@ -497,5 +498,17 @@ fn Game.note_all(edit self, events: [Event]) {
 type Chance = aphids | seeds | pedlar
 
 fn Game.dice(self, chance: Chance, bulb: Int = 0) -> random.Rng {
-  random.stream(@luck, (bulb * 10_000 + @year) * 10 + Int(chance))
+  random.stream(@luck, stream_number(chance, bulb, @year))
+}
+
+fn stream_number(chance: Chance, bulb: Int, year: Int) -> Int {
+  (bulb * 10_000 + year) * 10 + Int(chance)
+}
+
+data Throw { chance: Chance, bulb: u32, year: i32 }
+
+// Within ten thousand years, no two kinds of luck, mothers or years are given the same dice.
+pub proof fn dice_are_separate(a: Throw, b: Throw) {
+  require a != b and (Int(a.year) - b.year).abs() < 10_000
+  claim stream_number(a.chance, a.bulb, a.year) != stream_number(b.chance, b.bulb, b.year)
 }

@@ -1,5 +1,5 @@
 import json
-import ./beds { Plot }
+import ./beds { Bed, Plot }
 import ./refusal { Refusal }
 
 // These are the ids of some of the first garden's bulbs.
@@ -207,4 +207,112 @@ test "any play leaves a true catalog, and a game that can be saved" (
     )
   )
   expect json.try_decode<Game>(json.encode(game)) == game
+}
+
+// The rest of this file measures the game's luck, over many games.
+const games = 1000
+
+const pale = Genes { color: :scarlet, ground: :yellow, form: :cup, streak: :marbled, vigor: :hardy }
+const dark = Genes { color: :plum, ground: :white, form: :parrot, streak: :flamed, vigor: :steady }
+
+// Every plot has a bulb, whose id is its plot. Those in the given beds are dark and sick.
+fn full_garden(sick_beds: [Bed]) -> Garden {
+  var full = Garden()
+  full.lease_canal_bed()
+  for plot in 0..beds.plot_count {
+    is_sick = sick_beds.has(beds.bed_of(plot))
+    planted = if is_sick { Bulb(0, dark, 200, health: :sick(0)) } else { Bulb(0, pale, 200) }
+    full.move(full.shelve(planted), plot) catch _ { panic("the plot is leased") }
+  }
+
+  full
+}
+
+const sick_in_middle: Garden = full_garden([:middle])
+const sick_outside: Garden = full_garden([:wall, :canal])
+
+fn game_with(luck: Int, year: Int, season: Season, take garden: Garden) -> Game {
+  Game { luck, year, season, garden, varieties: inheritance.first_varieties() }
+}
+
+// Whether a clean bulb sickens in each plot, when the beds beside its own are sick.
+fn bites(luck: Int, year: Int) -> List<Bool> {
+  var outer = game_with(luck, year - 1, :autumn, sick_in_middle)
+  var inner = game_with(luck, year - 1, :autumn, sick_outside)
+  outer.wait_for_spring()
+  inner.wait_for_spring()
+  List.filled_by(beds.plot_count, plot => {
+    game = if beds.bed_of(plot) == :middle { inner } else { outer }
+    game.garden.tulip(plot).bulb.is_sick()
+  })
+}
+
+// Which parent each seed takes each trait from, in the pods of two mothers with the same pollen.
+fn pods(luck: Int, year: Int) -> List<Bool> {
+  var game = game_with(luck, year, :spring, sick_in_middle)
+  for mother in [0, 1] { game.sow(mother, 6) }
+  game.nursery.trays.flat_map(tray => tray.seeds).flat_map(seed => [
+    seed.color is :plum | :sable,
+    seed.color is :rose | :sable,
+    seed.ground == :white,
+    seed.form == :parrot,
+    seed.streak == :flamed,
+    seed.vigor == :steady,
+  ])
+}
+
+fn wares(luck: Int, year: Int) -> List<Bool> {
+  game_with(luck, year, :autumn, sick_in_middle).lots().flat_map(lot => [
+    lot.genes.color is :scarlet | :violet,
+    lot.genes.ground == :white,
+    lot.genes.streak == :marbled,
+    lot.genes.vigor == :delicate,
+    lot.weight < 160,
+  ])
+}
+
+// Whether a count is within five standard deviations of what its odds would give.
+fn is_likely(count: Int, odds: F64) -> Bool {
+  (F64(count) - odds * F64(games)).abs() < 5.0 * (F64(games) * odds * (1.0 - odds)).sqrt()
+}
+
+test "each plot sickens about as often as the risk that it shows" {
+  set_time_limit(120s)
+  risks = [35, 45, 45, 45, 45, 35, 70, 90, 90, 90, 90, 70, 35, 45, 45, 45, 45, 35]
+  outcomes = List.filled_by(games, luck => bites(luck, 1624))
+  for plot, risk in risks {
+    shown = if beds.bed_of(plot) == :middle { sick_outside } else { sick_in_middle }
+    expect shown.risk(plot) == risk
+    expect is_likely(outcomes.count(it => it[plot]), F64(risk) / 100.0)
+  }
+}
+
+test "no plot, seed, trait, lot or year shares its luck with another" {
+  set_time_limit(120s)
+  outcomes = List.filled_by(
+    games,
+    luck => [1624, 1625].flat_map(year => bites(luck, year) + pods(luck, year) + wares(luck, year)),
+  )
+
+  // For each chance, the games in which it came up.
+  hits = List.filled_by(outcomes[0].size, chance => outcomes.map(it => it[chance]))
+  odds = hits.map(it => F64(it.count(is_hit => is_hit)) / F64(games))
+  for a in 0..hits.size {
+    expect 0.1 < odds[a] < 0.95
+    for b in 0..a {
+      var both = 0
+      for game in 0..games {
+        if hits[a][game] and hits[b][game] { both += 1 }
+      }
+
+      expect are_independent(odds[a], odds[b], both)
+    }
+  }
+}
+
+// Whether two chances came up together about as often as their odds would have it, again to within
+// five standard deviations.
+fn are_independent(a: F64, b: F64, both: Int) -> Bool {
+  deviation = (F64(games) * a * (1.0 - a) * b * (1.0 - b)).sqrt()
+  (F64(both) - a * b * F64(games)).abs() < 5.0 * deviation
 }
