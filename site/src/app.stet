@@ -19,6 +19,9 @@ import ./words
 // A garden and its catalog are never thrown away unless the player has said yes.
 claim before play.start_over() { dialog.confirm returned true }
 
+// Nothing but a move, Undo or a new garden writes the save.
+claim never uses Storage.set except [play.attempt, play.take_back, play.start_over]
+
 table Room | label: Str {
   garden   | "Garden"
   catalog  | "Catalog"

@@ -43,8 +43,8 @@ pub fn choose(id: Int?) { @chosen = id }
 
 // Makes a move, or says why it can't be made and returns none.
 fn attempt<R: Owned>(change: pure fn(edit Game) -> R fails Refusal) -> R? {
-  before = copy @current
-  outcome = @saved.change(change) catch refusal {
+  // The move is made on the newest save, which may be newer than what this tab shows.
+  (before, outcome) = @saved.change((edit it) => (copy it, change(edit it))) catch refusal {
     toasts.show(refusal.message, kind: :warning)
     return none
   }
@@ -54,8 +54,13 @@ fn attempt<R: Owned>(change: pure fn(edit Game) -> R fails Refusal) -> R? {
 }
 
 pub fn take_back() {
-  var earlier = copy @current
-  if @history.undo(edit earlier) { @saved.set(earlier) }
+  shown = copy @current
+  var earlier = copy shown
+
+  // If another tab has saved since, its work stands, even though this tab hasn't heard of it yet.
+  if @history.undo(edit earlier) {
+    @saved.change(it => if it == shown { it = copy earlier })
+  }
 
   // The id of a bulb that's been taken back will be given to another.
   choose(none)
@@ -72,11 +77,16 @@ pub action turn_season() {
   (year, season) = (@current.year, @current.season)
   if not @is_spring and not await is_done_planting() { return }
 
-  // Another tab may have moved on while the question was open.
-  if (year, season) != (@current.year, @current.season) { return }
-  choose(none)
-  _ = if @is_spring { attempt(it => it.lift()) } else { attempt(it => it.wait_for_spring()) }
+  has_turned = attempt(it => {
+    // Another tab may have moved on, perhaps while the question was open.
+    if (it.year, it.season) != (year, season) { return false }
+    if season == :spring { it.lift() } else { it.wait_for_spring() }
+    true
+  })
+
   @history.clear()
+  if has_turned != true { return }
+  choose(none)
   @is_reckoning = not @is_spring and @current.year == game.last_year
   await sleep(700ms)
 }
@@ -134,6 +144,9 @@ pub action ask_to_start_over() {
 }
 
 pub fn start_over() {
+  // Otherwise Undo would replace the new garden with the one that was dug up.
+  claim undo.History.clear called
+
   @saved.set(Game(fresh_luck()))
   @history.clear()
   choose(none)

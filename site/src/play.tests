@@ -1,5 +1,7 @@
+import json
 import test_tabs { css, open_tab, wait }
-import ./helpers { text_of, turn_season }
+import ./helpers { open_game, text_of, turn_season }
+import ./rules/game { Game }
 
 with test_tabs
 
@@ -69,4 +71,64 @@ test "each new garden has luck of its own" {
   }
 
   expect baskets.size == 3
+}
+
+fn sell_first(tab: test_tabs.BrowserTab) {
+  tab.click(css("#plot-0"))
+  tab.click("Sell for ƒ492")
+}
+
+test "undo can't bring back a garden that was dug up, in this tab or another" {
+  (first, second) = (open_tab("/"), open_tab("/"))
+  for digger in [first, second] {
+    sell_first(first)
+    expect not first.is_disabled("Undo")
+    start_new_garden(digger)
+    expect first.is_disabled("Undo") and text_of(first, "#purse") == "ƒ60"
+  }
+}
+
+// Another tab saves a game, and word of it hasn't yet reached this one.
+fn save_unheard(tab: test_tabs.BrowserTab, game: Game) {
+  tab.store(:local, "game", json.encode(game), is_heard: false)
+}
+
+test "undo can't erase a new garden that this tab hasn't heard of yet" {
+  tab = open_game(Game(1))
+  sell_first(tab)
+  save_unheard(tab, Game(2))
+  tab.click("Undo")
+  expect tab.stored(:local, "game") == json.encode(Game(2)) and tab.is_disabled("Undo")
+}
+
+test "undo takes back just this tab's move, if it came after one that it hadn't heard of" {
+  var elsewhere = Game(1)
+  tab = open_game(elsewhere)
+  _ = elsewhere.sell(5)
+  save_unheard(tab, elsewhere)
+  sell_first(tab)
+  expect text_of(tab, "#purse") == "ƒ777"
+  tab.click("Undo")
+  expect tab.stored(:local, "game") == json.encode(elsewhere) and tab.is_disabled("Undo")
+}
+
+test "a season that's been turned unheard isn't followed by another" {
+  var elsewhere = Game(1)
+  tab = open_game(elsewhere)
+  elsewhere.lift()
+  elsewhere.wait_for_spring()
+  save_unheard(tab, elsewhere)
+  turn_season(tab)
+  expect text_of(tab, ".sky h2") == "Spring 1624"
+}
+
+test "moves can be made and undone while the browser has no room to save them" {
+  tab = open_game(Game(1))
+  tab.set_storage_full(true)
+  sell_first(tab)
+  tab.click(css("#plot-1"))
+  tab.click("Sell for ƒ328")
+  expect text_of(tab, "#purse") == "ƒ880"
+  tab.click("Undo")
+  expect text_of(tab, "#purse") == "ƒ552"
 }
