@@ -113,6 +113,12 @@ pub fn Game.is_in_flower(self, tulip: Tulip) -> Bool {
 
 // How a bulb will flower, if the gardener has any way of knowing.
 pub fn Game.known_look(self, bulb: Bulb) -> Look? {
+  // A look is told only if it's been painted for this variety, or the pedlar showed it.
+  claim (result is not none)
+    == (@catalog.blooms.any(bloom => bloom.variety == bulb.variety and bloom.look == bulb.look())
+      or @varieties[bulb.variety].origin == :bought(bulb.look()))
+  claim result is none or result == bulb.look()
+
   look = bulb.look()
   was_pictured = @varieties[bulb.variety].origin == :bought(look)
   if was_pictured or @catalog.has_plate(bulb.variety, look) { look } else { none }

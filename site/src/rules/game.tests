@@ -1,4 +1,5 @@
 import json
+import ./ambitions { Ambition }
 import ./beds { Bed, Plot }
 import ./refusal { Refusal }
 
@@ -184,6 +185,7 @@ test "any play leaves a true catalog, and a game that can be saved" (
 ) {
   var game = Game(luck), blooms_seen = 0
   for moves in seasons {
+    met = Ambition.all.filter(it => it.is_met(game))
     blooms_seen += game.garden.tulips.count((_, tulip) => game.is_in_flower(tulip))
     expect game.catalog.blooms.size == blooms_seen
     for move in moves {
@@ -195,6 +197,7 @@ test "any play leaves a true catalog, and a game that can be saved" (
     }
 
     if game.season == :spring { game.lift() } else { game.wait_for_spring() }
+    expect met.all(it => it.is_met(game))
   }
 
   for bloom in game.catalog.blooms {
@@ -206,7 +209,7 @@ test "any play leaves a true catalog, and a game that can be saved" (
       bloom => (bloom.bulb, bloom.year, bloom.look) == (sale.bulb, sale.year, sale.look)
     )
   )
-  expect json.try_decode<Game>(json.encode(game)) == game
+  expect from_save(json.encode(game)) == game
 }
 
 // The rest of this file measures the game's luck, over many games.

@@ -1,5 +1,7 @@
+import json
 import test_tabs { css, open_tab }
-import ../helpers { text_of, turn_season }
+import ../helpers { open_game, text_of, turn_season }
+import ../rules/game { Game }
 
 with test_tabs
 
@@ -91,4 +93,38 @@ test "the drawings follow the bulb's weight and health" {
   expect text_of(tab, "#health") == "Clean and steady. It stores 80 azen a year."
   turn_season(tab)
   expect tab.count(css(".plot .blemish")) == 3 and tab.count(css(".plot .offset")) == 5
+}
+
+// All that the page says of a clean tulip, and of its daughter, who sickens too light to flower.
+fn said_while_hiding(streak: Str) -> List<Text> {
+  var game = Game(1)
+  game.lift()
+  game.move(game.divide(3), 7)
+  game.wait_for_spring()
+  saved =
+    json.encode(game).replace(`"marbled","vigor":"steady"`, "\"{streak}\",\"vigor\":\"steady\"")
+  game = json.decode<Game>(saved)
+  sick = game.garden.tulip(9).bulb
+  expect sick.is_sick() and not sick.can_flower() and sick.genes.streak.name == streak
+
+  tab = open_game(game)
+  var said = List<Text>()
+  for season in 0..2 {
+    for plot in [4, 7] {
+      tab.focus(css("#plot-{plot}"))
+      tab.press("enter")
+      expect text_of(tab, "#card h2") == "van der Eyck"
+      expect tab.count(css("#card [data-streak], #plot-{plot} [data-streak]")) == 0
+      said.push(tab.screen())
+    }
+
+    if season == 0 { turn_season(tab) }
+  }
+
+  said
+}
+
+test "the page says the same, whichever streak a variety is hiding" {
+  set_time_limit(120s)
+  expect said_while_hiding("feathered") == said_while_hiding("flamed")
 }
