@@ -350,10 +350,17 @@ pub fn Game.lift(edit self) {
   @note_all(journal.withered(before, @garden))
   seedlings = @nursery.take_ready(@year + 1).flat_map(tray => tray.seedlings())
   prove seedlings == ripe
+
+  // Their parents were known varieties when they were sown.
+  prove every (origin, _) in seedlings { origin.has_parents_among(@varieties.size) }
   for at, (origin, seed) in seedlings {
+    // The seedlings so far are on the shelf, each with the next id and the next variety.
     invariant @garden.next_id == before.next_id + at and @varieties.size == old @varieties.size + at
     invariant @has_shelved(seedlings[..at], before.next_id, old @varieties.size)
     invariant every id, _ in @garden.tulips { before.tulips.has(id) or id >= before.next_id }
+
+    // The prover can find this for itself, but slowly.
+    invariant every known in @varieties { known.origin.has_parents_among(@varieties.size) }
 
     // Shelving a seedling leaves the older bulbs alone, and adds only a clean one.
     invariant garden.keeps_lineage(@garden, before) and @garden.next_id >= before.next_id

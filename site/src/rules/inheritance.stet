@@ -37,8 +37,6 @@ pub fn first_garden() -> Garden {
 
   var garden = Garden()
   for (plot, bulb) in plantings {
-    invariant every _, tulip in garden.tulips { 0 <= tulip.bulb.variety < strains.size }
-
     garden.move(garden.shelve(bulb), plot) catch _ { panic("the first garden breaks the rules") }
   }
 
