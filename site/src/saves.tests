@@ -55,12 +55,15 @@ test "a save is refused if anything in it names a variety that doesn't exist" {
   for (field, skipped) in mentions { expect accepted(field, skipped, [-1, 0, 8, 9]) == [0, 8] }
 }
 
-test "a damaged save gives a new garden, and not a blank one" with test_tabs {
+test "a damaged save is set aside, and gives a new garden in place of a blank one" with test_tabs {
   (field, number) = each(("variety", 99), ("year", Int.max_value()))
   tab = open_tab("/")
-  tab.store(:local, "game", with_number(json.encode(busy_game()), field, 0, number))
+  damaged = with_number(json.encode(busy_game()), field, 0, number)
+  tab.store(:local, "game", damaged)
   tab.reload()
   expect text_of(tab, ".sky h2") == "Spring 1623" and text_of(tab, "#plot-0 .name") == "Gouda"
+  turn_season(tab)
+  expect tab.stored(:local, "game.unread") == damaged
 }
 
 const billion = 1_000_000_000

@@ -238,6 +238,22 @@ fn game_with(luck: Int, year: Int, season: Season, take garden: Garden) -> Game 
   Game { luck, year, season, garden, varieties: inheritance.first_varieties() }
 }
 
+test "even where the risk is greatest, nothing sickens until spring comes" {
+  (season, move) = each(
+    (Season.spring, Move.sow(7, 0)),
+    (:spring, :sell(0)),
+    (:autumn, :divide(0)),
+    (:autumn, :move(0, 1)),
+    (:autumn, :compost(0)),
+  )
+  var game = game_with(1, 1623, season, sick_outside)
+  game.make(move)
+  if season == :spring { game.lift() }
+  for id in Bed.middle.plots() { expect not game.garden.tulip(id).bulb.is_sick() }
+  game.wait_for_spring()
+  expect Bed.middle.plots().any(id => game.garden.tulip(id).bulb.is_sick())
+}
+
 // Whether a clean bulb sickens in each plot, when the beds beside its own are sick.
 fn bites(luck: Int, year: Int) -> List<Bool> {
   var outer = game_with(luck, year - 1, :autumn, sick_in_middle)
