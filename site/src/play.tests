@@ -132,3 +132,31 @@ test "moves can be made and undone while the browser has no room to save them" {
   tab.click("Undo")
   expect text_of(tab, "#purse") == "ƒ552"
 }
+
+test "a yes to digging up one garden doesn't dig up the next" {
+  (first, second) = (open_tab("/"), open_tab("/"))
+  first.click("How to play")
+  first.click("Start a new garden")
+  start_new_garden(second)
+  for _ in 0..2 { turn_season(second) }
+  first.click("Dig it all up")
+  expect text_of(second, ".sky h2") == "Spring 1624"
+}
+
+test "a flower isn't sold for less than its button says" {
+  var elsewhere = Game(1)
+  tab = open_game(elsewhere)
+  _ = elsewhere.sell(1)
+  save_unheard(tab, elsewhere)
+  sell_first(tab)
+  expect text_of(tab, "#purse") == "ƒ552" and text_of(tab, "#plot-0 b") == "ƒ328"
+}
+
+test "a name that was begun in one garden can't be given in the next" {
+  (first, second) = (open_tab("/"), open_tab("/"))
+  first.click(css("#plot-0"))
+  first.click("Rename")
+  expect first.is_visible("Name it")
+  start_new_garden(second)
+  expect not first.is_visible("Name it")
+}
