@@ -19,8 +19,8 @@ import ./words
 // A garden and its catalog are never thrown away unless the player has said yes.
 claim before play.start_over() { dialog.confirm returned true }
 
-// Nothing but a move, Undo or a new garden writes the save.
-claim never uses Storage.set except [play.attempt, play.take_back, play.start_over]
+// One function writes the save, so its claims hold for every move, for Undo and for starting over.
+claim never uses Storage.set except [play.attempt]
 
 table Room | label: Str {
   garden   | "Garden"

@@ -6,6 +6,7 @@ import widgets/dialog
 import widgets/toasts
 import ./rules/beds { Plot }
 import ./rules/bulb
+import ./rules/choices
 import ./rules/game { Game }
 import ./rules/garden { Tulip }
 import ./rules/refusal { Refusal }
@@ -43,8 +44,12 @@ pub fn choose(id: Int?) { @chosen = id }
 
 // Makes a move, or says why it can't be made and returns none.
 fn attempt<R: Owned>(change: pure fn(edit Game) -> R fails Refusal) -> R? {
+  seen = copy @current
+
   // The move is made on the newest save, which may be newer than what this tab shows.
-  (before, outcome) = @saved.change((edit it) => (copy it, change(edit it))) catch refusal {
+  (before, outcome) = @saved.change(
+    (edit it) => (copy it, choices.carry_out(edit it, seen, change))
+  ) catch refusal {
     toasts.show(refusal.message, kind: :warning)
     return none
   }

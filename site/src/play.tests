@@ -2,6 +2,7 @@ import json
 import test_tabs { css, open_tab, wait }
 import ./helpers { open_game, text_of, turn_season }
 import ./rules/game { Game }
+import ./rules/journal { Season }
 
 with test_tabs
 
@@ -159,4 +160,45 @@ test "a name that was begun in one garden can't be given in the next" {
   expect first.is_visible("Name it")
   start_new_garden(second)
   expect not first.is_visible("Name it")
+}
+
+// Each has the season that it needs, and its clicks. The last click writes the save.
+const ways_to_save: List<(Season, List<Text>)> = [
+  (:spring, ["#plot-1", "Sell for ƒ328"]),
+  (:spring, ["#plot-1", "Save seed…", "Its own"]),
+  (:spring, ["#plot-1", "Rename", "Name it"]),
+  (:spring, ["#plot-1", "Sell for ƒ328", "Lease them for ƒ800"]),
+  (:spring, ["#plot-1", "Sell for ƒ328", "Undo"]),
+  (:spring, ["Lift the bulbs"]),
+  (:spring, ["How to play", "Start a new garden", "Dig it all up"]),
+  (:autumn, ["#plot-1", "Divide into 150 and 100"]),
+  (:autumn, ["#plot-1", "#plot-3"]),
+  (:autumn, ["#plot-1", "Shelve"]),
+  (:autumn, ["#plot-1", "Shelve", "#shelved-1", "Compost"]),
+  (:autumn, ["Buy ƒ252"]),
+  (:autumn, ["#plot-1", "Shelve", "Wait for spring", "Go on to spring"]),
+]
+
+fn after_one_sale(luck: Int, season: Season) -> Game {
+  var game = Game(luck)
+  _ = game.sell(0)
+  if season == :autumn { game.lift() }
+  game
+}
+
+test "no choice is carried out on a game that the player wasn't looking at" {
+  set_time_limit(180s)
+  (season, clicks) = ways_to_save[each(0..ways_to_save.size)]
+  targets = clicks.map(click => if click.starts_with("#") { css(click) } else { copy click })
+  tab = open_game(after_one_sale(1, season))
+  for target in targets[..targets.size - 1] { tab.click(target) }
+
+  // Another tab has either a new garden in the same season, or this one with a small change.
+  var elsewhere = after_one_sale(each(2, 1), season)
+  elsewhere.rename(4, "Elsewhere")
+  save_unheard(tab, elsewhere)
+  tab.click(targets[targets.size - 1])
+  expect tab.stored(:local, "game") == json.encode(elsewhere) and tab.is_disabled("Undo")
+  expect tab.texts(css(".toast")).any(text => text.contains("changed in another tab"))
+  expect text_of(tab, "#plot-10 .name") == "Elsewhere" and tab.count(css("#card")) == 0
 }
