@@ -17,10 +17,10 @@ import ./views/seeds
 import ./words
 
 // A garden and its catalog are never thrown away unless the player has said yes.
-claim before play.start_over() { dialog.confirm returned true }
+claim before play.start_over(_) { dialog.confirm returned true }
 
 // One function writes the save, so its claims hold for every move, for Undo and for starting over.
-claim never uses Storage.set except [play.attempt]
+claim never uses Storage.set except [play.save]
 
 table Room | label: Str {
   garden   | "Garden"

@@ -20,18 +20,14 @@ var first_luck = fresh_luck()
 // Undo reaches back to the start of the season, and never over another tab's move.
 var history = undo.History<Game>.new()
 
-live saved = storage.slot(
-  "game",
-  Game(@first_luck),
-  from_text: game.from_save,
-  on.outside_change: @history.clear(),
-)
+live saved =
+  storage.slot("game", Game(@first_luck), from_text: game.from_save, on.outside_change: catch_up())
 
 pub live current = @saved.value
 pub live can_undo = @history.can_undo()
 pub live is_spring = @current.season == :spring
 
-// The id of the tulip that the player has picked out. Another tab may since have sold it.
+// The id of the tulip that the player has picked out.
 pub var chosen: Int? = none
 
 pub live chosen_tulip: Tulip? = if @chosen is some(id) {
@@ -42,30 +38,32 @@ pub live chosen_tulip: Tulip? = if @chosen is some(id) {
 
 pub fn choose(id: Int?) { @chosen = id }
 
-// Makes a move, or says why it can't be made and returns none.
-fn attempt<R: Owned>(change: pure fn(edit Game) -> R fails Refusal) -> R? {
-  seen = copy @current
+// Another tab has saved. In its game, the chosen id may be some other tulip's.
+fn catch_up() {
+  @history.clear()
+  choose(none)
+}
 
-  // The move is made on the newest save, which may be newer than what this tab shows.
-  (before, outcome) = @saved.change(
-    (edit it) => (copy it, choices.carry_out(edit it, seen, change))
-  ) catch refusal {
+// Changes the game that the player saw, or says why that can't be done and returns none.
+fn save<R: Owned>(seen: Game, change: pure fn(edit Game) -> R fails Refusal) -> R? {
+  @saved.change((edit it) => choices.carry_out(edit it, seen, change)) catch refusal {
     toasts.show(refusal.message, kind: :warning)
     return none
   }
+}
 
-  @history.record(before)
+// Makes a move that Undo can take back.
+fn attempt<R: Owned>(move: pure fn(edit Game) -> R fails Refusal) -> R? {
+  seen = copy @current
+  outcome = try save(seen, move)
+  @history.record(seen)
   outcome
 }
 
 pub fn take_back() {
-  shown = copy @current
-  var earlier = copy shown
-
-  // If another tab has saved since, its work stands, even though this tab hasn't heard of it yet.
-  if @history.undo(edit earlier) {
-    @saved.change(it => if it == shown { it = copy earlier })
-  }
+  seen = copy @current
+  var earlier = copy seen
+  if @history.undo(edit earlier) { _ = save(seen, it => it = copy earlier) }
 
   // The id of a bulb that's been taken back will be given to another.
   choose(none)
@@ -79,18 +77,12 @@ pub fn dismiss_reckoning() { @is_reckoning = false }
 pub action turn_season() {
   skip if running
 
-  (year, season) = (@current.year, @current.season)
+  seen = copy @current
   if not @is_spring and not await is_done_planting() { return }
 
-  has_turned = attempt(it => {
-    // Another tab may have moved on, perhaps while the question was open.
-    if (it.year, it.season) != (year, season) { return false }
-    if season == :spring { it.lift() } else { it.wait_for_spring() }
-    true
-  })
-
+  turned = save(seen, it => if it.season == :spring { it.lift() } else { it.wait_for_spring() })
+  if turned is none { return }
   @history.clear()
-  if has_turned != true { return }
   choose(none)
   @is_reckoning = not @is_spring and @current.year == game.last_year
   await sleep(700ms)
@@ -137,6 +129,7 @@ pub fn lease_canal_bed() { _ = attempt(it => it.lease_canal_bed()) }
 pub action ask_to_start_over() {
   skip if running
 
+  seen = copy @current
   is_sure = await dialog.confirm(
     "Start a new garden?",
     detail: "This garden, its catalog and its ledger will be gone for good.",
@@ -145,14 +138,15 @@ pub action ask_to_start_over() {
     is_destructive: true,
   )
 
-  if is_sure { start_over() }
+  if is_sure { start_over(seen) }
 }
 
-pub fn start_over() {
+pub fn start_over(seen: Game) {
   // Otherwise Undo would replace the new garden with the one that was dug up.
   claim undo.History.clear called
 
-  @saved.set(Game(fresh_luck()))
+  fresh = Game(fresh_luck())
+  _ = save(seen, it => it = copy fresh)
   @history.clear()
   choose(none)
   dismiss_reckoning()

@@ -108,6 +108,8 @@ test "undo takes back just this tab's move, if it came after one that it hadn't 
   _ = elsewhere.sell(5)
   save_unheard(tab, elsewhere)
   sell_first(tab)
+  expect text_of(tab, "#purse") == "ƒ285"
+  sell_first(tab)
   expect text_of(tab, "#purse") == "ƒ777"
   tab.click("Undo")
   expect tab.stored(:local, "game") == json.encode(elsewhere) and tab.is_disabled("Undo")

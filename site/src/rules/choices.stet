@@ -12,5 +12,6 @@ pub fn carry_out<R: Owned>(
   // A game that the player hasn't seen is left as it is.
   claim if old game != seen { fails and identical(game, old game) }
 
+  if game != seen { fail Refusal.changed_elsewhere }
   change(edit game)
 }
