@@ -17,10 +17,13 @@ import ./views/seeds
 import ./words
 
 // A garden and its catalog are never thrown away unless the player has said yes.
-claim before play.start_over(_) { dialog.confirm returned true }
+claim before play.start_over(_) { dialog.confirm(title: "Start a new garden?") returned true }
 
 // One function writes the save, so its claims hold for every move, for Undo and for starting over.
 claim never uses Storage.set except [play.save]
+
+// Only Undo and starting over put another game in this one's place. All else is a move.
+claim never uses play.save except [play.attempt, play.take_back, play.start_over]
 
 table Room | label: Str {
   garden   | "Garden"

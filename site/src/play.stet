@@ -52,10 +52,9 @@ fn save<R: Owned>(seen: Game, change: pure fn(edit Game) -> R fails Refusal) -> 
   }
 }
 
-// Makes a move that Undo can take back.
-fn attempt<R: Owned>(move: pure fn(edit Game) -> R fails Refusal) -> R? {
-  seen = copy @current
-  outcome = try save(seen, move)
+// Makes a move, and keeps the game from before it for Undo.
+fn attempt<R: Owned>(take seen: Game, move: pure fn(edit Game) -> R fails Refusal) -> R? {
+  outcome = try save(seen, (edit it) => choices.make_move(edit it, move))
   @history.record(seen)
   outcome
 }
@@ -80,7 +79,7 @@ pub action turn_season() {
   seen = copy @current
   if not @is_spring and not await is_done_planting() { return }
 
-  turned = save(seen, it => if it.season == :spring { it.lift() } else { it.wait_for_spring() })
+  turned = attempt(seen, it => if it.season == :spring { it.lift() } else { it.wait_for_spring() })
   if turned is none { return }
   @history.clear()
   choose(none)
@@ -100,31 +99,31 @@ fn is_done_planting() -> Bool {
 }
 
 pub fn sell(id: Int) {
-  price = attempt(it => it.sell(id)) else return
+  price = attempt(@current, it => it.sell(id)) else return
   choose(none)
   toasts.show("Sold for {words.money(price)}.", kind: :success, duration: 2s)
 }
 
-pub fn sow(mother: Int, father: Int) { _ = attempt(it => it.sow(mother, father)) }
+pub fn sow(mother: Int, father: Int) { _ = attempt(@current, it => it.sow(mother, father)) }
 
 // The daughter is left in hand, ready to plant.
-pub fn divide(id: Int) { choose(attempt(it => it.divide(id)) else return) }
+pub fn divide(id: Int) { choose(attempt(@current, it => it.divide(id)) else return) }
 
 pub fn move(id: Int, to: Plot?) {
-  if attempt(it => it.move(id, to)) is not none { choose(none) }
+  if attempt(@current, it => it.move(id, to)) is not none { choose(none) }
 }
 
-pub fn compost(id: Int) { _ = attempt(it => it.compost(id)) }
+pub fn compost(id: Int) { _ = attempt(@current, it => it.compost(id)) }
 
 pub fn buy(lot: Size) {
-  if attempt(it => it.buy(lot)) is not none {
+  if attempt(@current, it => it.buy(lot)) is not none {
     toasts.show("The bulb is on your shelf.", duration: 2s)
   }
 }
 
-pub fn rename(variety: Int, name: Name) { _ = attempt(it => it.rename(variety, name)) }
+pub fn rename(variety: Int, name: Name) { _ = attempt(@current, it => it.rename(variety, name)) }
 
-pub fn lease_canal_bed() { _ = attempt(it => it.lease_canal_bed()) }
+pub fn lease_canal_bed() { _ = attempt(@current, it => it.lease_canal_bed()) }
 
 pub action ask_to_start_over() {
   skip if running

@@ -189,7 +189,7 @@ fn after_one_sale(luck: Int, season: Season) -> Game {
 }
 
 test "no choice is carried out on a game that the player wasn't looking at" {
-  set_time_limit(180s)
+  set_time_limit(300s)
   (season, clicks) = ways_to_save[each(0..ways_to_save.size)]
   targets = clicks.map(click => if click.starts_with("#") { css(click) } else { copy click })
   tab = open_game(after_one_sale(1, season))

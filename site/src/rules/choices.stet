@@ -15,3 +15,11 @@ pub fn carry_out<R: Owned>(
   if game != seen { fail Refusal.changed_elsewhere }
   change(edit game)
 }
+
+// The claims on Game are about its methods, and a closure could get round them by assigning a whole
+// game. This one is proved of each closure that the page passes.
+pub fn make_move<R: Owned>(edit game: Game, move: pure fn(edit Game) -> R fails Refusal) -> R {
+  claim game.continues(old game)
+
+  move(edit game)
+}

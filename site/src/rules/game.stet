@@ -99,6 +99,14 @@ pub fn from_save(text: Str) -> Game? {
   if game.year <= greatest_count and game.garden.next_id <= greatest_count { game } else { none }
 }
 
+// It's the same garden, no earlier, and it still has every bloom and sale.
+pub spec fn Game.continues(self, earlier: Game) -> Bool {
+  @luck == earlier.luck
+    and @year >= earlier.year
+    and catalog.continues(@catalog, earlier.catalog)
+    and @ledger.sales.starts_with(earlier.ledger.sales)
+}
+
 pub fn Game.purse(self) -> Int {
   claim result >= 0
 
