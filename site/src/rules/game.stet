@@ -58,6 +58,9 @@ pub type Game {
   claim every method { garden.keeps_lineage(@garden, old @garden) }
   claim every method { catalog.continues(@catalog, old @catalog) }
   claim every pub method except [wait_for_spring] { identical(@catalog, old @catalog) }
+  // Blooms and sales name a variety by its number, so each keeps its place, its name and its
+  // origin.
+  claim every pub method except [rename] { @varieties.starts_with(old @varieties) }
   // A clean bulb sickens only when spring comes.
   claim every pub method except [wait_for_spring] { garden.spares_the_clean(@garden, old @garden) }
   // Only these moves bring a bulb, take one away or change its weight, and each says how.
@@ -246,8 +249,22 @@ pub fn Game.divide(edit self, id: Int) -> Int {
 }
 
 pub fn Game.move(edit self, id: Int, to: Plot?) {
+  claim succeeds
+    == (old @season == :autumn
+      and (old @garden).tulips.has(id)
+      and (to is not some(plot) or plot < 12 or old @garden.has_canal_bed))
   claim if fails { identical(self, old self) }
   claim if succeeds { @season == :autumn and @garden.tulips.get(id)?.plot == to }
+
+  // A bulb that's in the way takes the place that was left, and every other stays where it is.
+  claim if succeeds {
+    (old @garden).tulips.get(id) is some(moved) and every other, was in (old @garden).tulips {
+      is_in_the_way = to is not none and was.plot == to
+      other == id
+        or @garden.tulips.get(other)
+          == Tulip { ..was, plot: if is_in_the_way { moved.plot } else { was.plot } }
+    }
+  }
 
   @check_autumn()
   @garden.move(id, to)
@@ -317,7 +334,16 @@ pub fn Game.lease_canal_bed(edit self) {
   @garden.lease_canal_bed()
 }
 
-pub fn Game.rename(edit self, variety: Int, name: Name) { @varieties[variety].name = name }
+pub fn Game.rename(edit self, variety: Int, name: Name) {
+  // That variety takes the name, and nothing else changes.
+  claim identical(self, Game { ..old self, varieties: @varieties })
+  claim @varieties.size == old @varieties.size
+  claim every number, was in old @varieties {
+    @varieties[number] == if number == variety { Variety { ..was, name } } else { was }
+  }
+
+  @varieties[variety].name = name
+}
 
 // Ends the spring.
 pub fn Game.lift(edit self) {
