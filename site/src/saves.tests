@@ -66,6 +66,21 @@ test "a damaged save is set aside, and gives a new garden in place of a blank on
   expect tab.stored(:local, "game.unread") == damaged
 }
 
+test "the player is told that a save was refused, until they play on" with test_tabs {
+  saved = json.encode(busy_game())
+  tab = open_tab("/")
+  expect tab.count(css("#refused")) == 0
+  tab.store(:local, "game", saved)
+  expect tab.count(css("#refused")) == 0
+
+  damaged = each(saved.first_bytes(900), with_number(saved, "variety", 0, 99))
+  tab.store(:local, "game", damaged)
+  if each(false, true) { tab.reload() }
+  expect tab.has_text(css("#refused"), "Your saved garden couldn't be read")
+  turn_season(tab)
+  expect tab.count(css("#refused")) == 0
+}
+
 const billion = 1_000_000_000
 
 test "a save is refused if a date, an id, an age or a price in it is impossible" {
