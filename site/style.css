@@ -58,6 +58,7 @@ h1, h2, h3, p, ul, ol, dl, dd, figure { margin: 0 }
 .toasts { --toasts-inset: 4.5rem auto auto 30%; width: 19rem }
 
 main { max-width: 90rem; margin-inline: auto; padding: 0.8rem 1rem }
+#refused { margin-bottom: 0.8rem }
 
 .garden { display: grid; grid-template-columns: minmax(0, 1fr) 22rem; gap: 0.8rem; align-items: start }
 .outdoors { display: grid; grid-template-columns: minmax(0, 1fr); gap: 0.6rem }

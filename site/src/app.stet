@@ -56,6 +56,12 @@ view Page() {
       </button>
     </header>
     <main>
+      if play.is_save_refused {
+        <p id="refused" class="alert warning" role="alert">
+          "Your saved garden couldn't be read, so this is a new one. "
+          "The old save stays in this browser, in case it can be mended."
+        </p>
+      }
       <tabs.Panel id="rooms">
         match @room {
           :garden => <Garden/>

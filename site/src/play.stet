@@ -24,6 +24,7 @@ live saved =
   storage.slot("game", Game(@first_luck), from_text: game.from_save, on.outside_change: catch_up())
 
 pub live current = @saved.value
+pub live is_save_refused = @saved.is_unreadable
 pub live can_undo = @history.can_undo()
 pub live is_spring = @current.season == :spring
 
