@@ -66,8 +66,8 @@ test "each page fits a phone, and the card leaves its buttons in sight" {
 test "a damaged save gives a new garden" {
   tab = open_tab("/")
   turn_season(tab)
-  saved = tab.stored(:local, "game") else panic("the game wasn't saved")
-  tab.store(:local, "game", saved.replace(`"plot":1,`, `"plot":0,`))
+  saved = tab.stored(:unsent, "game") else panic("the game wasn't saved")
+  tab.store(:unsent, "game", saved.replace(`"plot":1,`, `"plot":0,`))
   tab.reload()
   expect text_of(tab, ".sky h2") == "Spring 1623"
 }

@@ -11,7 +11,7 @@ pub fn text_of(tab: BrowserTab, selector: Str) -> Text {
 
 pub fn open_game(game: Game) -> BrowserTab {
   tab = open_tab("/")
-  tab.store(:local, "game", json.encode(game))
+  tab.store(:unsent, "game", json.encode(game))
   tab
 }
 

@@ -15,16 +15,34 @@ import ./words
 
 fn fresh_luck() -> Int { Random.below(1_000_000_000) }
 
+// Earlier versions saved in :local, where a crash can undo a minute's play. A game from there is
+// carried on if this version has saved none. It's never written, so it's still there for a
+// rollback.
+var older_save: Text? = if Storage.get(:unsent, "game") is none {
+  Storage.get(:local, "game")
+} else {
+  none
+}
+
+live older_game: Game? = if @older_save is some(text) { game.from_save(text) } else { none }
 var first_luck = fresh_luck()
 
 // Undo reaches back to the start of the season, and never over another tab's move.
 var history = undo.History<Game>.new()
 
-live saved =
-  storage.slot("game", Game(@first_luck), from_text: game.from_save, on.outside_change: catch_up())
+live saved = storage.slot(
+  "game",
+  @older_game else Game(@first_luck),
+  from_text: game.from_save,
+  area: :unsent,
+  on.outside_change: catch_up(),
+)
 
 pub live current = @saved.value
-pub live is_save_refused = @saved.is_unreadable
+
+pub live is_save_refused =
+  @saved.is_unreadable or (@saved.found is none and @older_save is not none and @older_game is none)
+
 pub live can_undo = @history.can_undo()
 pub live is_spring = @current.season == :spring
 

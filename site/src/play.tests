@@ -91,7 +91,7 @@ test "undo can't bring back a garden that was dug up, in this tab or another" {
 
 // Another tab saves a game, and word of it hasn't yet reached this one.
 fn save_unheard(tab: test_tabs.BrowserTab, game: Game) {
-  tab.store(:local, "game", json.encode(game), is_heard: false)
+  tab.store(:unsent, "game", json.encode(game), is_heard: false)
 }
 
 test "undo can't erase a new garden that this tab hasn't heard of yet" {
@@ -99,7 +99,7 @@ test "undo can't erase a new garden that this tab hasn't heard of yet" {
   sell_first(tab)
   save_unheard(tab, Game(2))
   tab.click("Undo")
-  expect tab.stored(:local, "game") == json.encode(Game(2)) and tab.is_disabled("Undo")
+  expect tab.stored(:unsent, "game") == json.encode(Game(2)) and tab.is_disabled("Undo")
 }
 
 test "undo takes back just this tab's move, if it came after one that it hadn't heard of" {
@@ -112,7 +112,7 @@ test "undo takes back just this tab's move, if it came after one that it hadn't 
   sell_first(tab)
   expect text_of(tab, "#purse") == "ƒ777"
   tab.click("Undo")
-  expect tab.stored(:local, "game") == json.encode(elsewhere) and tab.is_disabled("Undo")
+  expect tab.stored(:unsent, "game") == json.encode(elsewhere) and tab.is_disabled("Undo")
 }
 
 test "a season that's been turned unheard isn't followed by another" {
@@ -200,7 +200,7 @@ test "no choice is carried out on a game that the player wasn't looking at" {
   elsewhere.rename(4, "Elsewhere")
   save_unheard(tab, elsewhere)
   tab.click(targets[targets.size - 1])
-  expect tab.stored(:local, "game") == json.encode(elsewhere) and tab.is_disabled("Undo")
+  expect tab.stored(:unsent, "game") == json.encode(elsewhere) and tab.is_disabled("Undo")
   expect tab.texts(css(".toast")).any(text => text.contains("changed in another tab"))
   expect text_of(tab, "#plot-10 .name") == "Elsewhere" and tab.count(css("#card")) == 0
 }

@@ -1,6 +1,6 @@
 // A save may have been damaged, or edited by hand. The page either refuses it or can draw it.
 import json
-import test_tabs { css, open_tab }
+import test_tabs { css, open_blank_tab, open_tab }
 import ./helpers { open_game, text_of, turn_season }
 import ./rules/game { Game, from_save }
 
@@ -59,26 +59,55 @@ test "a damaged save is set aside, and gives a new garden in place of a blank on
   (field, number) = each(("variety", 99), ("year", Int.max_value()))
   tab = open_tab("/")
   damaged = with_number(json.encode(busy_game()), field, 0, number)
-  tab.store(:local, "game", damaged)
+  tab.store(:unsent, "game", damaged)
   tab.reload()
   expect text_of(tab, ".sky h2") == "Spring 1623" and text_of(tab, "#plot-0 .name") == "Gouda"
   turn_season(tab)
-  expect tab.stored(:local, "game.unread") == damaged
+  expect tab.stored(:unsent, "game.unread") == damaged
 }
 
 test "the player is told that a save was refused, until they play on" with test_tabs {
   saved = json.encode(busy_game())
   tab = open_tab("/")
   expect tab.count(css("#refused")) == 0
-  tab.store(:local, "game", saved)
+  tab.store(:unsent, "game", saved)
   expect tab.count(css("#refused")) == 0
 
   damaged = each(saved.first_bytes(900), with_number(saved, "variety", 0, 99))
-  tab.store(:local, "game", damaged)
+  tab.store(:unsent, "game", damaged)
   if each(false, true) { tab.reload() }
   expect tab.has_text(css("#refused"), "Your saved garden couldn't be read")
   turn_season(tab)
   expect tab.count(css("#refused")) == 0
+}
+
+// Earlier versions of the page kept their save in another area.
+fn open_after_upgrade(saved: Str) -> test_tabs.BrowserTab {
+  tab = open_blank_tab()
+  tab.store(:local, "game", saved)
+  tab.visit("/")
+  tab
+}
+
+test "an earlier version's game is carried on, and never takes a newer save's place"
+    with test_tabs {
+  saved = json.encode(busy_game())
+  tab = open_after_upgrade(saved)
+  expect text_of(tab, ".sky h2") == "Spring 1626" and tab.count(css("#refused")) == 0
+  turn_season(tab)
+  tab.reload()
+  expect text_of(tab, ".sky h2") == "Autumn 1626" and tab.stored(:local, "game") == saved
+
+  tab.store(:unsent, "game", "damaged")
+  tab.reload()
+  expect text_of(tab, ".sky h2") == "Spring 1623"
+}
+
+test "an earlier version's damaged save is told of, and kept" with test_tabs {
+  tab = open_after_upgrade("damaged")
+  expect text_of(tab, ".sky h2") == "Spring 1623" and tab.count(css("#refused")) == 1
+  turn_season(tab)
+  expect tab.count(css("#refused")) == 0 and tab.stored(:local, "game") == "damaged"
 }
 
 const billion = 1_000_000_000
