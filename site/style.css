@@ -76,6 +76,8 @@ main { max-width: 90rem; margin-inline: auto; padding: 0.8rem 1rem }
   main { padding: 0.5rem }
   .garden { grid-template-columns: minmax(0, 1fr) }
   .garden:has(#card) { padding-bottom: 50dvh }
+  /* Whatever gets the focus is scrolled clear of the card. */
+  .garden:has(#card) .outdoors button { scroll-margin-bottom: 50dvh }
   .masthead { column-gap: 0.8rem }
   .masthead .ghost { padding-inline: 0.5rem }
 }

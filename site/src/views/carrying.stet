@@ -43,6 +43,8 @@ task let_go_on_escape {
 }
 
 fn spot_under_pointer() -> Spot? {
+  // On a narrow screen the card lies over some of the places.
+  if is_under_pointer("#card") { return none }
   if is_under_pointer(".shelf") { return :shelf }
   for plot in 0..beds.plot_count {
     if is_under_pointer("#plot-{plot}") { return :plot(plot) }
