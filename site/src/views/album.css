@@ -26,7 +26,7 @@
 
 .spread { width: min(56rem, 100% - 1.5rem); max-width: none }
 .leaves { display: grid; grid-template-columns: 2fr 3fr; gap: 1.5rem }
-.record { display: flex; flex-direction: column; gap: 0.4rem; min-width: 0 }
+.record { display: flex; flex-direction: column; gap: 0.4rem; min-width: 0; overflow-wrap: anywhere }
 .record h2 { font-size: 1.8rem; font-style: italic; font-weight: 400 }
 .record > button { align-self: end; margin-top: auto }
 

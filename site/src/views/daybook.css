@@ -8,7 +8,7 @@ li { margin: 0; line-height: 1.25 }
 .signature { text-align: end }
 .letter .aside { padding-top: 0.5rem; border-top: 1px solid var(--rule); color: var(--ink); font-style: normal; font-weight: 700; text-align: center }
 
-.news li { display: flex; gap: 0.6rem; align-items: center; margin-bottom: 0.25rem; padding-bottom: 0.4rem; border-bottom: 1px dotted var(--rule); font-size: 0.95rem }
+.news li { display: flex; gap: 0.6rem; align-items: center; margin-bottom: 0.25rem; padding-bottom: 0.4rem; border-bottom: 1px dotted var(--rule); font-size: 0.95rem; overflow-wrap: anywhere }
 .news :global(.head) { flex: none; width: 3rem }
 
 .ambitions li { display: flex; gap: 0.5rem; font-size: 0.95rem }

@@ -1,5 +1,5 @@
 import test_tabs { css, open_tab }
-import ../helpers { open_game, text_of, turn_season }
+import ../helpers { open_game, text_of }
 import ../rules/game { Game }
 import ../rules/varieties { Name }
 

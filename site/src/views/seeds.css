@@ -1,5 +1,5 @@
 .pollen { width: min(36rem, 100% - 1.5rem); max-width: none }
-.pollen h2 { font-size: 1.4rem; font-style: italic; font-weight: 400 }
+.pollen h2 { font-size: 1.4rem; font-style: italic; font-weight: 400; overflow-wrap: anywhere }
 .pollen p { margin-top: 0.5rem }
 .pollen .late { color: var(--madder) }
 
