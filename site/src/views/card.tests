@@ -21,6 +21,16 @@ test "a card tells a sick tulip's prospects" {
   expect tab.count(css("#card")) == 0 and tab.is_focused(css("#plot-1"))
 }
 
+test "a sick bulb's cost is given for the year in which it will be paid" {
+  tab = open_tab("/")
+  for (year, cost) in [("this year", 70), ("next year", 95), ("this year", 95)] {
+    tab.click(css("#plot-1"))
+    expect text_of(tab, "#health")
+      == "Sick. It will cost {cost} azen {year}, and more each year after."
+    turn_season(tab)
+  }
+}
+
 test "a sale fills the purse, and lowers the price of its likes alone" {
   tab = open_tab("/")
   tab.click(css("#plot-0"))
