@@ -106,7 +106,8 @@ fn percent_of_scale(weight: Int) -> Int { weight * 100 / bulb.greatest_weight }
 
 fn health(bulb: Bulb) -> Text {
   if bulb.is_sick() {
-    "Sick. It will cost {bulb.toll()} azen this year, and more each year after."
+    year = if play.is_spring { "this year" } else { "next year" }
+    "Sick. It will cost {bulb.toll()} azen {year}, and more each year after."
   } else {
     "Clean and {bulb.genes.vigor.name}. It stores {bulb.genes.vigor.gain} azen a year."
   }
