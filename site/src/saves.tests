@@ -110,6 +110,13 @@ test "an earlier version's damaged save is told of, and kept" with test_tabs {
   expect tab.count(css("#refused")) == 0 and tab.stored(:local, "game") == "damaged"
 }
 
+// The busy game, as it was saved by the last version that had no commissions.
+const before_commissions: Str = embed "before_commissions.json"
+
+test "a garden from before commissions opens as it was, and the same moves still lead to it" {
+  expect from_save(before_commissions) == busy_game()
+}
+
 const billion = 1_000_000_000
 
 test "a save is refused if a date, an id, an age or a price in it is impossible" {

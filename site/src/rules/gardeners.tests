@@ -72,3 +72,13 @@ fn usual_fortune(gardener: Gardener) -> Int {
 test "keeping the sickness alive pays better than selling out, and breeding pays best" {
   expect usual_fortune(:seller) < usual_fortune(:keeper) < usual_fortune(:breeder)
 }
+
+// These figures are from the last version that had no commissions.
+test "a garden's pedlar, seeds and sickness fall as they always have" {
+  expect List.filled_by(4, luck => played(:breeder, luck, 1637).purse())
+    == [14688, 10952, 4896, 1279]
+  expect List.filled_by(4, luck => played(:keeper, luck, 1637).purse()) == [3740, 3273, 3567, 2942]
+  lots = List.filled_by(4, luck => played(:keeper, luck, 1624 + 4 * luck).lots()).flat_map(it => it)
+  expect lots.map(lot => lot.price) == [150, 300, 168, 490, 300, 216, 220, 330, 168, 350, 330, 201]
+  expect lots.map(lot => lot.weight) == [140, 160, 170, 130, 180, 150, 160, 130, 180, 150, 130, 140]
+}
