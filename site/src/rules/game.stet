@@ -5,6 +5,7 @@ import random
 import ./beds { Plot }
 import ./bulb { Bulb }
 import ./catalog { Bloom, Catalog }
+import ./collectors { Call, CallYear }
 import ./garden { Garden, Roll, Tulip }
 import ./genes { Genes, Look }
 import ./inheritance
@@ -321,6 +322,22 @@ pub fn Game.buy(edit self, number: Size) {
   _ = @garden.shelve(lot.bulb(variety))
 }
 
+// Who calls in the given year on a garden with this luck.
+pub fn call_in(luck: Int, year: Int) -> Call? {
+  claim (result is not none) == (1623 <= year <= 1636)
+  claim result is none or result?.year == year
+
+  call_year = try CallYear.of(year)
+  var dice = random.stream(luck, stream_number(:callers, 0, year))
+  collectors.call(luck, call_year, edit dice)
+}
+
+pub fn Game.caller(self) -> Call? {
+  claim result == call_in(@luck, @year)
+
+  call_in(@luck, @year)
+}
+
 pub fn Game.lease_canal_bed(edit self) {
   claim succeeds == (not old @garden.has_canal_bed and old @purse() >= 800)
   claim if fails {
@@ -541,8 +558,9 @@ fn Game.note_all(edit self, events: [Event]) {
   @journal += events.map(event => Entry { year: @year, season: @season, event })
 }
 
-// Each kind of luck has its own dice for each year, so one doesn't disturb another.
-type Chance = aphids | seeds | pedlar
+// Each kind of luck has its own dice for each year, so one doesn't disturb another. Its dice go by
+// its place in this list, so a new kind goes at the end.
+type Chance = aphids | seeds | pedlar | callers
 
 fn Game.dice(self, chance: Chance, bulb: Int = 0) -> random.Rng {
   random.stream(@luck, stream_number(chance, bulb, @year))

@@ -290,6 +290,11 @@ fn wares(luck: Int, year: Int) -> List<Bool> {
   ])
 }
 
+fn wishes(luck: Int, year: Int) -> List<Bool> {
+  call = game_with(luck, year, :spring, sick_in_middle).caller() else panic("nobody called")
+  [call.wish is :plain(_, _)]
+}
+
 // Whether a count is within five standard deviations of what its odds would give.
 fn is_likely(count: Int, odds: F64) -> Bool {
   (F64(count) - odds * F64(games)).abs() < 5.0 * (F64(games) * odds * (1.0 - odds)).sqrt()
@@ -306,11 +311,13 @@ test "each plot sickens about as often as the risk that it shows" {
   }
 }
 
-test "no plot, seed, trait, lot or year shares its luck with another" {
+test "no plot, seed, trait, lot, wish or year shares its luck with another" {
   set_time_limit(120s)
   outcomes = List.filled_by(
     games,
-    luck => [1624, 1625].flat_map(year => bites(luck, year) + pods(luck, year) + wares(luck, year)),
+    luck => [1624, 1625].flat_map(
+      year => bites(luck, year) + pods(luck, year) + wares(luck, year) + wishes(luck, year)
+    ),
   )
 
   // For each chance, the games in which it came up.
