@@ -61,8 +61,13 @@ main { max-width: 90rem; margin-inline: auto; padding: 0.8rem 1rem }
 #refused { margin-bottom: 0.8rem }
 
 .garden { display: grid; grid-template-columns: minmax(0, 1fr) 22rem; gap: 0.8rem; align-items: start }
-.outdoors { display: grid; grid-template-columns: minmax(0, 1fr); gap: 0.6rem }
+.outdoors, .indoors { display: grid; grid-template-columns: minmax(0, 1fr); gap: 0.6rem }
 .shed { display: grid; grid-template-columns: minmax(0, 1fr) 21rem; gap: 0.6rem }
+
+/* The commissions and the card stay in sight together. In a short window, the card scrolls. */
+@media (width >= 960px) {
+  .indoors:has(#card) { position: sticky; top: 0.8rem; display: flex; flex-direction: column; max-height: calc(100dvh - 1.6rem) }
+}
 
 [role=tabpanel] { margin: 0; padding: 0 }
 .page-heading { display: flex; flex-wrap: wrap; gap: 0.6rem; align-items: center; justify-content: space-between; margin-block: 0.4rem 1rem }
@@ -77,7 +82,7 @@ main { max-width: 90rem; margin-inline: auto; padding: 0.8rem 1rem }
   .garden { grid-template-columns: minmax(0, 1fr) }
   .garden:has(#card) { padding-bottom: 50dvh }
   /* Whatever gets the focus is scrolled clear of the card. */
-  .garden:has(#card) .outdoors button { scroll-margin-bottom: 50dvh }
+  .garden:has(#card) :is(.outdoors, #commissions) button { scroll-margin-bottom: 50dvh }
   .masthead { column-gap: 0.8rem }
   .masthead .ghost { padding-inline: 0.5rem }
 }

@@ -9,6 +9,7 @@ import ./views/album
 import ./views/beds
 import ./views/card
 import ./views/carrying
+import ./views/commissions
 import ./views/daybook
 import ./views/ending
 import ./views/help
@@ -90,10 +91,13 @@ view Garden() {
       <beds.Scene/>
       <div class="shed"><beds.Shelf/><seeds.Trays/></div>
     </div>
-    if play.chosen is some(id) and play.chosen_tulip is some(tulip) {
-      <card.Card key={id} id={id} tulip={tulip}/>
-    } else {
-      <daybook.Daybook/>
-    }
+    <div class="indoors" style.--commission-rows={commissions.row_count}>
+      <commissions.Board/>
+      if play.chosen is some(id) and play.chosen_tulip is some(tulip) {
+        <card.Card key={id} id={id} tulip={tulip}/>
+      } else {
+        <daybook.Daybook/>
+      }
+    </div>
   </div>
 }

@@ -1,7 +1,8 @@
 // What the page tests share.
 import json
 import test_tabs { BrowserTab, css, open_tab, wait }
-import ./rules/game { Game }
+import ./rules/collectors { Wish }
+import ./rules/game { Game, call_in }
 
 // The text of the one element that matches.
 pub fn text_of(tab: BrowserTab, selector: Str) -> Text {
@@ -18,4 +19,22 @@ pub fn open_game(game: Game) -> BrowserTab {
 pub fn turn_season(tab: BrowserTab) {
   tab.click(css(".sky .primary"))
   wait(1s)
+}
+
+// The first luck that brings these wishes in these years.
+pub fn luck_for(wishes: [(Int, Wish)]) -> Int {
+  var luck = 0
+  while not wishes.all(((year, wish)) => call_in(luck, year)?.wish == wish) { luck += 1 }
+  luck
+}
+
+// The spring of `until`, for a gardener who does nothing but accept the callers of these years.
+pub fn accepting(luck: Int, years: [Int], until: Int) -> Game {
+  var game = Game(luck)
+  loop {
+    if years.has(game.year) { game.accept() }
+    if game.year == until { return game }
+    game.lift()
+    game.wait_for_spring()
+  }
 }

@@ -140,6 +140,8 @@ pub fn buy(lot: Size) {
   }
 }
 
+pub fn accept() { _ = attempt(@current, it => it.accept()) }
+
 pub fn rename(variety: Int, name: Name) { _ = attempt(@current, it => it.rename(variety, name)) }
 
 pub fn lease_canal_bed() { _ = attempt(@current, it => it.lease_canal_bed()) }

@@ -171,6 +171,7 @@ const ways_to_save: List<(Season, List<Text>)> = [
   (:spring, ["#plot-1", "Rename", "Name it"]),
   (:spring, ["#plot-1", "Sell for ƒ328", "Lease them for ƒ800"]),
   (:spring, ["#plot-1", "Sell for ƒ328", "Undo"]),
+  (:spring, ["Accept"]),
   (:spring, ["Lift the bulbs"]),
   (:spring, ["How to play", "Start a new garden", "Dig it all up"]),
   (:autumn, ["#plot-1", "Divide into 150 and 100"]),

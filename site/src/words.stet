@@ -1,7 +1,8 @@
 // How the page names and describes things.
 import ./rules/bulb { Bulb }
+import ./rules/collectors { Wish }
 import ./rules/game { Game }
-import ./rules/genes { Look }
+import ./rules/genes { Form, Look }
 
 pub fn money(guilders: Int) -> Text { "ƒ{guilders.with_commas()}" }
 
@@ -30,11 +31,22 @@ pub fn origin(game: Game, variety: Int) -> Text {
 }
 
 pub fn describe(look: Look) -> Text {
-  shape = if look.form == :cup { "cupped" } else { look.form.name }
+  petals = "{shape(look.form)} petals"
   match look.streak {
-    none => "Plain {look.color.name} with a {look.ground.name} base, {shape} petals"
-    some(streak) =>
-      "{capitalized(streak.name)} {look.color.name} on {look.ground.name}, {shape} petals"
+    none => "Plain {look.color.name} with a {look.ground.name} base, {petals}"
+    some(streak) => "{capitalized(streak.name)} {look.color.name} on {look.ground.name}, {petals}"
+  }
+}
+
+fn shape(form: Form) -> Text {
+  if form == :cup { "cupped" } else { form.name }
+}
+
+pub fn wish(wanted: Wish) -> Text {
+  match wanted {
+    :plain(color, form) => "a plain {color.name} with {shape(form)} petals"
+    :broken_color(streak, color) => "a {streak.name} {color.name} of any form"
+    :broken_form(streak, form) => "a {streak.name} {shape(form)} tulip of any color"
   }
 }
 

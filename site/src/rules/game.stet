@@ -6,6 +6,7 @@ import ./beds { Plot }
 import ./bulb { Bulb }
 import ./catalog { Bloom, Catalog }
 import ./collectors { Call, CallYear }
+import ./commissions { Commission, Commissions }
 import ./garden { Garden, Roll, Tulip }
 import ./genes { Genes, Look }
 import ./inheritance
@@ -36,6 +37,7 @@ pub type Game {
   // The purse as it stood when the trade ended. The garden goes on after that, for its own sake.
   pub readonly fortune: Int? = none,
   spent: Guilders = 0,
+  pub readonly commissions: Commissions = Commissions(),
 }
   // The gardener is never in debt.
   claim @spent <= first_purse + @ledger.sales.sum(sale => sale.price)
@@ -55,6 +57,7 @@ pub type Game {
   claim every sale in @ledger.sales {
     first_year <= sale.year <= @year and 0 <= sale.bulb < @garden.next_id
   }
+  claim every commission in @commissions.accepted { commission.call.year <= @year }
   // No move changes a bulb's genes, cures it, or takes a bloom out of the catalog.
   claim every method { garden.keeps_lineage(@garden, old @garden) }
   claim every method { catalog.continues(@catalog, old @catalog) }
@@ -78,6 +81,9 @@ pub type Game {
   claim every pub method except [buy, lease_canal_bed] { @spent == old @spent }
   claim every pub method except [lift] { @fortune == old @fortune }
   claim every method { @luck == old @luck }
+  // No move loses a commission or reopens one, and only these touch them at all.
+  claim every method { commissions.continues(@commissions, old @commissions) }
+  claim every pub method except [accept] { identical(@commissions, old @commissions) }
 
 pub Game is Json
 
@@ -103,12 +109,13 @@ pub fn from_save(text: Str) -> Game? {
   if game.year <= greatest_count and game.garden.next_id <= greatest_count { game } else { none }
 }
 
-// It's the same garden, no earlier, and it still has every bloom and sale.
+// It's the same garden, no earlier, and it still has every bloom, sale and commission.
 pub spec fn Game.continues(self, earlier: Game) -> Bool {
   @luck == earlier.luck
     and @year >= earlier.year
     and catalog.continues(@catalog, earlier.catalog)
     and @ledger.sales.starts_with(earlier.ledger.sales)
+    and commissions.continues(@commissions, earlier.commissions)
 }
 
 pub fn Game.purse(self) -> Int {
@@ -336,6 +343,29 @@ pub fn Game.caller(self) -> Call? {
   claim result == call_in(@luck, @year)
 
   call_in(@luck, @year)
+}
+
+// This year's call, until it's accepted.
+pub fn Game.offer(self) -> Call? {
+  if @commissions.has_year(@year) { none } else { @caller() }
+}
+
+pub fn Game.accept(edit self) {
+  spec taken = old @commissions.accepted
+  claim succeeds
+    == (old @year <= 1636
+      and not taken.any(it => it.call.year == old @year)
+      and taken.count(it => it.outcome == :open) < 3)
+  claim if fails { identical(self, old self) }
+
+  // The terms are the caller's, and nothing else changes.
+  claim if succeeds {
+    call_in(@luck, @year) is some(call) and @commissions.accepted == taken + [Commission { call }]
+  }
+
+  claim identical(self, Game { ..old self, commissions: @commissions })
+
+  @commissions.accept(@offer() else fail Refusal.no_offer)
 }
 
 pub fn Game.lease_canal_bed(edit self) {

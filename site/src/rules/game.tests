@@ -164,7 +164,15 @@ test "each of the pedlar's lots can be bought once, and he has new ones the next
 }
 
 // A move names bulbs by their places in the garden, so that it nearly always names real ones.
-type Move = sell(u8) | sow(u8, u8) | divide(u8) | move(u8, Plot?) | compost(u8) | buy(u8) | lease
+type Move =
+  | sell(u8)
+  | sow(u8, u8)
+  | divide(u8)
+  | move(u8, Plot?)
+  | compost(u8)
+  | buy(u8)
+  | lease
+  | accept
 
 fn Game.make(edit self, move: Move) {
   ids = @garden.tulips.keys() + [-1]
@@ -176,6 +184,7 @@ fn Game.make(edit self, move: Move) {
     :compost(place) => @compost(ids[place % ids.size])
     :buy(lot) => @buy(lot % 4)
     :lease => @lease_canal_bed()
+    :accept => @accept()
   }
 }
 

@@ -1,15 +1,16 @@
 .tulip-card {
-  position: sticky;
-  top: 0.8rem;
+  position: relative;
   display: grid;
   gap: 0.6rem;
-  padding: 1rem 1.2rem 1.1rem;
+  padding: 1rem 1.2rem 0;
+  overflow: auto;
   outline: 1px solid var(--rule);
   outline-offset: -6px;
 }
 .close { position: absolute; top: 0.5rem; right: 0.5rem; z-index: 1 }
 
-.portrait { position: relative; height: clamp(11rem, 100vh - 31rem, 22rem) }
+/* The portrait gives way to the commissions above the card. */
+.portrait { position: relative; height: clamp(6rem, 100vh - 31rem - var(--commission-rows) * 3.3rem, 22rem) }
 .portrait :global(.plant) { width: 100%; height: 100% }
 .portrait :global(.bulb) { position: absolute; right: 0; bottom: 0; width: 27% }
 
@@ -25,7 +26,7 @@
 dl { display: grid; grid-template-columns: 4.3rem 1fr; gap: 0.3rem 0.5rem; font-size: 0.95rem; line-height: 1.3 }
 dt { color: var(--faded-ink); font-variant: small-caps }
 
-.choices { display: flex; flex-wrap: wrap; gap: 0.4rem; padding-top: 0.6rem; border-top: 1px solid var(--rule) }
+.choices { position: sticky; bottom: 0; display: flex; flex-wrap: wrap; gap: 0.4rem; padding-block: 0.6rem 1.1rem; border-top: 1px solid var(--rule); background: var(--paper) }
 .choices p { width: 100%; text-align: center }
 .choices button { flex: 1 1 auto }
 
@@ -38,12 +39,12 @@ dt { color: var(--faded-ink); font-variant: small-caps }
     grid-template-columns: 5.5rem minmax(0, 1fr);
     gap: 0.25rem 0.6rem;
     max-height: 50dvh;
-    padding: 0.7rem 0.8rem;
-    overflow: auto;
+    padding: 0.7rem 0.8rem 0;
     box-shadow: 0 -4px 18px #0005;
   }
   .portrait { grid-row: span 2; height: 6.2rem }
   .portrait :global(.bulb) { display: none }
   .heading { padding-right: 2rem; text-align: start }
   dl, .choices { grid-column: 1 / -1; font-size: 0.88rem }
+  .choices { padding-bottom: 0.7rem }
 }

@@ -67,9 +67,9 @@ test "a bulb that's dropped on the card doesn't go to a place that's hidden unde
 test "the keyboard never rests on a place that's hidden under the card" {
   set_time_limit(120s)
   tab = open_with_card_over_beds()
-  for _ in 0..19 {
+  for _ in 0..20 {
     tab.press("shift+tab")
-    focused = tab.bounding_box(css(".plot:focus"))
+    focused = tab.bounding_box(css("button:focus"))
     expect 0.0 < focused.y + focused.height / 2.0 < tab.bounding_box(css("#card")).y
   }
 }
