@@ -3,6 +3,7 @@ import json
 import test_tabs { BrowserTab, css, open_tab, wait }
 import ./rules/collectors { Wish }
 import ./rules/game { Game, call_in }
+import ./rules/genes { Look }
 
 // The text of the one element that matches.
 pub fn text_of(tab: BrowserTab, selector: Str) -> Text {
@@ -37,4 +38,15 @@ pub fn accepting(luck: Int, years: [Int], until: Int) -> Game {
     game.lift()
     game.wait_for_spring()
   }
+}
+
+// The game with another purse. Its money came from selling a pattern that no test grows.
+pub fn with_purse(game: Game, purse: Int) -> Game {
+  var ledger = copy game.ledger
+  rarity = Look { color: :sable, ground: :yellow, form: :parrot, streak: :flamed }
+  while 60 + ledger.takings() < purse { _ = ledger.sell(1623, 0, 0, rarity) }
+  var saved = json.parse(json.encode(game)).tree()
+  _ = saved.put("ledger", json.parse(json.encode(ledger)).tree())
+  _ = saved.put("spent", json.parse("{60 + ledger.takings() - purse}").tree())
+  json.decode<Game>(json.encode(saved))
 }

@@ -96,7 +96,8 @@ pub action turn_season() {
   skip if running
 
   seen = copy @current
-  if not @is_spring and not await is_done_planting() { return }
+  is_ready = if @is_spring { await is_done_delivering() } else { await is_done_planting() }
+  if not is_ready { return }
 
   turned = attempt(seen, it => if it.season == :spring { it.lift() } else { it.wait_for_spring() })
   if turned is none { return }
@@ -104,6 +105,20 @@ pub action turn_season() {
   choose(none)
   @is_reckoning = not @is_spring and @current.year == game.last_year
   await sleep(700ms)
+}
+
+fn is_done_delivering() -> Bool {
+  due = @current.commissions.due_in(@current.year)
+  if due.is_empty() { return true }
+  waiting = due.map(call => "{call.collector.label} is still waiting for {words.wish(call.wish)}.")
+  loss = @current.forfeit_due()
+  await dialog.confirm(
+    "Forfeit {words.money(loss)}?",
+    detail: "{waiting.join(" ")} Lifting ends {if due.size == 1 { "that commission" } else { "those commissions" }}, and leaves {words.money(@current.purse() - loss)} in your purse.",
+    accept: "Lift and forfeit",
+    decline: "Go back",
+    is_destructive: true,
+  )
 }
 
 fn is_done_planting() -> Bool {

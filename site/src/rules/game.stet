@@ -58,6 +58,16 @@ pub type Game {
     first_year <= sale.year <= @year and 0 <= sale.bulb < @garden.next_id
   }
   claim every commission in @commissions.accepted { commission.call.year <= @year }
+  // No commission outlasts the lifting in its due year, and none is forfeited before it.
+  claim every commission in @commissions.accepted {
+    is_past =
+      commission.call.due() < @year or (commission.call.due() == @year and @season == :autumn)
+    match commission.outcome {
+      :open => not is_past
+      :forfeited(_) => is_past
+      :delivered => true
+    }
+  }
   // No move changes a bulb's genes, cures it, or takes a bloom out of the catalog.
   claim every method { garden.keeps_lineage(@garden, old @garden) }
   claim every method { catalog.continues(@catalog, old @catalog) }
@@ -76,14 +86,14 @@ pub type Game {
     @year == old @year and @season == old @season
   }
   claim every pub method except [sow, lift] { identical(@nursery, old @nursery) }
-  // Buyers never forget a sale, and only trading changes the purse.
+  // Buyers never forget a sale, and only trading and forfeits change the purse.
   claim every pub method except [sell] { identical(@ledger, old @ledger) }
-  claim every pub method except [buy, lease_canal_bed] { @spent == old @spent }
+  claim every pub method except [buy, lease_canal_bed, lift] { @spent == old @spent }
   claim every pub method except [lift] { @fortune == old @fortune }
   claim every method { @luck == old @luck }
   // No move loses a commission or reopens one, and only these touch them at all.
   claim every method { commissions.continues(@commissions, old @commissions) }
-  claim every pub method except [accept] { identical(@commissions, old @commissions) }
+  claim every pub method except [accept, lift] { identical(@commissions, old @commissions) }
 
 pub Game is Json
 
@@ -392,10 +402,23 @@ pub fn Game.rename(edit self, variety: Int, name: Name) {
   @varieties[variety].name = name
 }
 
+// What lifting the bulbs would take from the purse, for the commissions that are due and unfilled.
+pub fn Game.forfeit_due(self) -> Int {
+  claim result == min(200 * @commissions.accepted.count(it => it.falls_due(@year)), @purse())
+
+  min(commissions.full_forfeit * @commissions.due_in(@year).size, @purse())
+}
+
 // Ends the spring.
 pub fn Game.lift(edit self) {
   claim succeeds == (old @season == :spring)
   claim if fails { identical(self, old self) } else { @season == :autumn and @year == old @year }
+
+  // The forfeits come to just what was foretold, and the fortune is counted after them.
+  claim if succeeds { @purse() == old @purse() - old @forfeit_due() }
+  claim if succeeds {
+    commissions.has_closed_due(@commissions, old @commissions, @year, old @purse() - @purse())
+  }
 
   claim if succeeds {
     @fortune == if @year == 1637 { some(@purse()) } else { old @fortune }
@@ -425,6 +448,8 @@ pub fn Game.lift(edit self) {
 
   @check_spring()
   before = copy @garden
+  purse = @purse()
+  @spent += @commissions.close_due(@year, purse)
   @season = :autumn
   if @year == last_year { @fortune = @purse() }
   @garden.lift()

@@ -1,5 +1,6 @@
-import test_tabs { css }
-import ../helpers { accepting, luck_for, open_game, text_of, turn_season }
+import json
+import test_tabs { css, wait }
+import ../helpers { accepting, luck_for, open_game, text_of, turn_season, with_purse }
 import ../rules/game { Game }
 
 with test_tabs
@@ -54,4 +55,92 @@ test "on a desktop, the commissions can be read beside a tulip's card" {
   expect board.y + board.height <= card.y and not tab.overflows_horizontally(css("#commissions"))
   button = tab.bounding_box("Save seed…")
   expect button.y + button.height <= F64(height)
+}
+
+fn lift_and_forfeit(tab: test_tabs.BrowserTab) {
+  turn_season(tab)
+  tab.click("Lift and forfeit")
+  wait(1s)
+}
+
+// The spring of 1628, for a gardener who accepted in autumn 1624 and hasn't delivered.
+fn due_in_1628() -> Game {
+  var game = accepting(luck_for([(1624, :plain(:violet, :cup))]), [], until: 1624)
+  game.lift()
+  game.accept()
+  game.wait_for_spring()
+  while game.year < 1628 {
+    game.lift()
+    game.wait_for_spring()
+  }
+
+  game
+}
+
+test "lifting asks before a forfeit, which is taken once, and leaves no debt" {
+  (purse, loss, left) = each((500, 200, 300), (200, 200, 0), (150, 150, 0), (0, 0, 0))
+  game = with_purse(due_in_1628(), purse)
+  tab = open_game(game)
+  turn_season(tab)
+  expect tab.is_visible("Forfeit ƒ{loss}?")
+  expect tab.has_text(
+    css("dialog"),
+    "is still waiting for a plain violet with cupped petals. Lifting ends that commission, and leaves ƒ{left} in your purse.",
+  )
+  tab.click("Go back")
+  expect tab.stored(:unsent, "game") == json.encode(game)
+
+  lift_and_forfeit(tab)
+  expect text_of(tab, "#purse") == "ƒ{left}" and tab.count(css(".held")) == 0
+  expect tab.is_disabled("Undo")
+
+  // What's earned later isn't taken for it.
+  turn_season(tab)
+  tab.click(css("#plot-4"))
+  tab.click("Sell for ƒ30")
+  turn_season(tab)
+  expect text_of(tab, ".sky h2") == "Autumn 1629" and text_of(tab, "#purse") == "ƒ{left + 30}"
+}
+
+test "a forfeit makes room for that year's caller" {
+  tab = open_game(accepting(1, [1623, 1624, 1625], until: 1627))
+  expect tab.is_disabled("Accept")
+  lift_and_forfeit(tab)
+  tab.click("Accept")
+  expect tab.texts(css(".held small > span")) == ["due 1628", "due 1629", "due 1631"]
+}
+
+test "the last forfeits come out of the fortune, and nobody calls again" {
+  tab = open_game(with_purse(accepting(1, [1635, 1636], until: 1637), 5100))
+  expect tab.texts(css(".due")) == ["due 1637", "due 1637"] and tab.count(css(".offer")) == 0
+  turn_season(tab)
+  expect tab.is_visible("Forfeit ƒ400?")
+  tab.click("Lift and forfeit")
+  wait(1s)
+  expect text_of(tab, "dialog h2") == "You leave the trade with ƒ4,700"
+  expect text_of(tab, "#forfeits") == "That's after a forfeit of ƒ400, for 2 unfilled commissions."
+  expect text_of(tab, "#verdict").starts_with("It buys a cottage by the dunes.")
+  tab.click("Keep gardening")
+  for _ in 0..2 {
+    expect tab.count(css("#commissions")) == 0
+    turn_season(tab)
+  }
+}
+
+test "a yes to one forfeit isn't taken for another, if a second tab has played meanwhile" {
+  first = open_game(due_in_1628())
+  second = test_tabs.open_tab("/")
+  turn_season(first)
+  expect first.is_visible("Forfeit ƒ60?")
+  second.click(css("#plot-4"))
+  second.click("Sell for ƒ30")
+  first.click("Lift and forfeit")
+  wait(1s)
+  expect text_of(first, ".sky h2") == "Spring 1628" and text_of(first, "#purse") == "ƒ90"
+
+  // Two tabs that both say yes pay once between them.
+  for tab in [first, second] { turn_season(tab) }
+  for tab in [first, second] { tab.click("Lift and forfeit") }
+  wait(1s)
+  expect text_of(second, ".sky h2") == "Autumn 1628" and text_of(second, "#purse") == "ƒ0"
 }

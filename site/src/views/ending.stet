@@ -10,6 +10,7 @@ import ./album
 pub view Reckoning(fortune: Int) {
   live met = Ambition.all.count(ambition => ambition.is_met(play.current))
   live plates = play.current.catalog.plates()
+  live forfeited = play.current.commissions.forfeited_in(game.last_year)
 
   <dialog.AlertDialog
     class="reckoning"
@@ -18,6 +19,12 @@ pub view Reckoning(fortune: Int) {
   >
     <p class="aside">"Haarlem, {game.last_year}. At the auction in the tavern, nobody bids."</p>
     <h2>"You leave the trade with {words.money(fortune)}"</h2>
+    if not @forfeited.is_empty() {
+      <p id="forfeits" class="aside">
+        "That's after a forfeit of {words.money(@forfeited.sum(it => it.forfeit()))}, for "
+        "{@forfeited.size.with_noun("unfilled commission", "unfilled commissions")}."
+      </p>
+    }
     <p id="verdict">
       "It buys {ambitions.best_home(fortune).label}. You met {@met} of {Ambition.all.size} ambitions, "
       "and your book holds {@plates.size} plates. These were the finest."
@@ -25,7 +32,7 @@ pub view Reckoning(fortune: Int) {
     <div class="finest">
       for plate in finest(@plates) { <album.PlateFace plate={plate}/> }
     </div>
-    <p class="aside">"A few true collectors still call, and pay as they always did."</p>
+    <p class="aside">"No more collectors will call, but the market pays as it always did."</p>
     <footer>
       <button on.click={play.ask_to_start_over()}>"Start a new garden"</button>
       <button class="primary" autofocus on.click={play.dismiss_reckoning()}>
