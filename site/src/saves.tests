@@ -1,7 +1,7 @@
 // A save may have been damaged, or edited by hand. The page either refuses it or can draw it.
 import json
 import test_tabs { css, open_blank_tab, open_tab }
-import ./helpers { open_game, text_of, turn_season }
+import ./helpers { accepting, luck_for, open_game, text_of, turn_season }
 import ./rules/game { Game, from_save }
 
 // The spring of 1626, with something of each kind that a save can hold.
@@ -179,4 +179,30 @@ test "a save whose numbers are all at their limits can be drawn and played" with
   }
 
   expect text_of(tab, ".sky h2") == "Spring 1000000000"
+}
+
+// The spring of 1628, with one commission forfeited, one delivered for ƒ240 and one open.
+fn commissioned_game() -> Game {
+  var game = accepting(luck_for([(1624, :plain(:violet, :cup))]), [1623, 1624, 1625], until: 1628)
+  _ = game.deliver(3, game.commissions.held()[0])
+  game
+}
+
+test "a save is refused if its commissions don't agree with its sales and its date" {
+  saved = json.encode(commissioned_game())
+  expect from_save(saved) == commissioned_game()
+  for (was, damaged) in [
+    (`"outcome":"delivered"`, `"outcome":"open"`),
+    (`"outcome":"open"`, `"outcome":"delivered"`),
+    (`"outcome":"open"`, `"outcome":{"forfeited":0}`),
+    (`{"forfeited":60}`, `"open"`),
+    (`{"forfeited":60}`, `{"forfeited":201}`),
+    (`"call":{"year":1625`, `"call":{"year":1624`),
+    (`"call":{"year":1625`, `"call":{"year":1629`),
+    (`"plain":["violet"`, `"plain":["rose"`),
+    (`"price":240`, `"price":9223372036854775807`),
+    (`"commissions"`, `"lost"`),
+  ] {
+    expect saved.contains(was) and from_save(saved.replace(was, damaged)) is none
+  }
 }

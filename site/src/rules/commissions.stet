@@ -68,6 +68,22 @@ pub fn Commissions.accept(edit self, call: Call) {
   @accepted.push(Commission { call })
 }
 
+pub fn Commissions.fill(edit self, call: Call) {
+  claim succeeds == old @accepted.has(Commission { call })
+  claim if fails { identical(self, old self) } else { has_filled(self, old self, call) }
+
+  at = @accepted.find(Commission { call }) else fail Refusal.not_held
+  @accepted[at].outcome = :delivered
+}
+
+// That call's commission is delivered, and the rest are as they were.
+pub spec fn has_filled(later: Commissions, earlier: Commissions, call: Call) -> Bool {
+  later.accepted.size == earlier.accepted.size and every at, was in earlier.accepted {
+    later.accepted[at]
+      == if was.call == call { Commission { call, outcome: :delivered } } else { was }
+  }
+}
+
 pub fn Commissions.due_in(self, year: Int) -> List<Call> {
   @accepted.filter(it => it.falls_due(year)).map(it => it.call)
 }

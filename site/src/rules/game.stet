@@ -68,6 +68,21 @@ pub type Game {
       :delivered => true
     }
   }
+  // A commission that's delivered has had just one flower, and any other has had none.
+  // allow(slow-guard): There are only 14 calls.
+  claim every commission in @commissions.accepted {
+    @ledger.sales.count(sale => sale.call == commission.call)
+      == if commission.outcome == :delivered { 1 } else { 0 }
+  }
+  // Each flower that's gone to a collector met a commission, and came in time.
+  // allow(slow-guard): There are only 14 calls.
+  claim every sale in @ledger.sales {
+    if sale.call is some(call) {
+      @commissions.accepted.any(it => it.call == call)
+        and call.wish.is_met_by(sale.look)
+        and call.year <= sale.year <= call.due()
+    }
+  }
   // No move changes a bulb's genes, cures it, or takes a bloom out of the catalog.
   claim every method { garden.keeps_lineage(@garden, old @garden) }
   claim every method { catalog.continues(@catalog, old @catalog) }
@@ -79,7 +94,9 @@ pub type Game {
   claim every pub method except [wait_for_spring] { garden.spares_the_clean(@garden, old @garden) }
   // Only these moves bring a bulb, take one away or change its weight, and each says how.
   claim every pub method except [divide, buy, lift] { garden.has_all_of(old @garden, @garden) }
-  claim every pub method except [sell, compost, lift] { garden.has_all_of(@garden, old @garden) }
+  claim every pub method except [sell, deliver, compost, lift] {
+    garden.has_all_of(@garden, old @garden)
+  }
   claim every pub method except [divide, lift] { garden.keeps_weights(@garden, old @garden) }
   // Only turning the season passes time, and only sowing and lifting touch the trays.
   claim every pub method except [lift, wait_for_spring] {
@@ -87,13 +104,15 @@ pub type Game {
   }
   claim every pub method except [sow, lift] { identical(@nursery, old @nursery) }
   // Buyers never forget a sale, and only trading and forfeits change the purse.
-  claim every pub method except [sell] { identical(@ledger, old @ledger) }
+  claim every pub method except [sell, deliver] { identical(@ledger, old @ledger) }
   claim every pub method except [buy, lease_canal_bed, lift] { @spent == old @spent }
   claim every pub method except [lift] { @fortune == old @fortune }
   claim every method { @luck == old @luck }
   // No move loses a commission or reopens one, and only these touch them at all.
   claim every method { commissions.continues(@commissions, old @commissions) }
-  claim every pub method except [accept, lift] { identical(@commissions, old @commissions) }
+  claim every pub method except [accept, deliver, lift] {
+    identical(@commissions, old @commissions)
+  }
 
 pub Game is Json
 
@@ -376,6 +395,60 @@ pub fn Game.accept(edit self) {
   claim identical(self, Game { ..old self, commissions: @commissions })
 
   @commissions.accept(@offer() else fail Refusal.no_offer)
+}
+
+// Whether the flower could be sold now, and visibly meets the wish of a commission that's held.
+spec fn Game.can_deliver(self, tulip: Tulip, call: Call) -> Bool {
+  @is_in_flower(tulip)
+    and not tulip.is_seeding
+    and @commissions.accepted.has(Commission { call, outcome: :open })
+    and call.wish.is_met_by(tulip.bulb.look())
+}
+
+// The commissions that a tulip could be delivered for.
+pub fn Game.calls_for(self, tulip: Tulip) -> List<Call> {
+  claim every call: Call { result.has(call) == @can_deliver(tulip, call) }
+
+  if not @is_in_flower(tulip) or tulip.is_seeding { return [] }
+  @commissions.held().filter(call => call.wish.is_met_by(tulip.bulb.look()))
+}
+
+// Sells a flower to a collector, which ends their commission.
+pub fn Game.deliver(edit self, id: Int, call: Call) -> Guilders {
+  claim succeeds
+    == ((old @garden).tulips.get(id) is some(was) and (old self).can_deliver(was, call))
+  claim if fails { identical(self, old self) }
+  claim if succeeds {
+    @purse() == old @purse() + result and not @garden.tulips.has(id)
+  }
+
+  claim if succeeds { commissions.has_filled(@commissions, old @commissions, call) }
+
+  // It pays what was bid, which is three times the market's price, or eight for a plain flower. The
+  // sale is recorded under its pattern, like any other.
+  claim if succeeds {
+    (old @garden).tulips.get(id) is some(tulip) and {
+      look = tulip.bulb.look()
+      rate = if look.is_broken() { 3 } else { 8 }
+      sale = Sale { year: @year, bulb: id, variety: tulip.bulb.variety, look, price: result, call }
+      result == (old @ledger).bid(call, look)
+        and result == rate * market.price(look, (old @ledger).sold_like(look))
+        and @ledger.sales == old @ledger.sales + [sale]
+    }
+  }
+
+  // A collector never pays less than the market would have.
+  claim if succeeds and (old @garden).tulips.get(id) is some(tulip) {
+    result > (old @ledger).offer(tulip.bulb.look())
+  }
+
+  claim garden.differs_only_in(@garden, old @garden, [id])
+
+  bulb = @free_flower(id).bulb
+  if not call.wish.is_met_by(bulb.look()) { fail Refusal.not_wished_for }
+  @commissions.fill(call)
+  @garden.remove(id)
+  @ledger.sell(@year, id, bulb.variety, bulb.look(), call: call)
 }
 
 pub fn Game.lease_canal_bed(edit self) {

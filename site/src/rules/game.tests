@@ -173,6 +173,7 @@ type Move =
   | buy(u8)
   | lease
   | accept
+  | deliver(u8)
 
 fn Game.make(edit self, move: Move) {
   ids = @garden.tulips.keys() + [-1]
@@ -185,6 +186,11 @@ fn Game.make(edit self, move: Move) {
     :buy(lot) => @buy(lot % 4)
     :lease => @lease_canal_bed()
     :accept => @accept()
+    :deliver(place) => {
+      id = ids[place % ids.size]
+      call = @calls_for(@garden.tulip(id)).first() else @caller() else return
+      _ = @deliver(id, call)
+    }
   }
 }
 

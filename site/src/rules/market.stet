@@ -1,13 +1,25 @@
 // What buyers pay. Nothing here is given a bulb or its genes, so a price can only depend on how a
-// flower looks, and on what has been sold before.
+// flower looks, on what has been sold before, and on the buyer's rate.
 import json { Json }
+import ./collectors { Call }
 import ./genes { Look }
 
 const greatest_price = 3049
 
 pub type Guilders = Int where it >= 0
 
-pub data Sale { year: Int, bulb: Int, variety: Int, look: Look, price: Guilders }
+// A delivery has the call that it answered, and a sale at market has none.
+pub data Sale {
+  year: Int,
+  bulb: Int,
+  variety: Int,
+  look: Look,
+  price: Guilders,
+  call: Call? = none,
+}
+
+// How many times the market's price the buyer pays.
+fn rate(call: Call?) -> Int { call?.wish.rate() else 1 }
 
 // What the first flower of its kind fetches.
 pub fn worth(look: Look) -> Guilders {
@@ -37,7 +49,7 @@ pub proof fn streaks_are_worth_ten_times_more(plain: Look, broken: Look) {
 
 // Every sale that's been made, oldest first.
 pub type Ledger { pub readonly sales: List<Sale> = [] }
-  claim every sale in @sales { sale.price <= greatest_price }
+  claim every sale in @sales { sale.price <= greatest_price * rate(sale.call) }
 
 pub Ledger is Json
 
@@ -51,16 +63,30 @@ pub fn Ledger.offer(self, look: Look) -> Guilders {
   price(look, @sold_like(look))
 }
 
+// What a collector would pay for a flower that meets their wish.
+pub fn Ledger.bid(self, call: Call, look: Look) -> Guilders {
+  claim result == call.wish.rate() * price(look, @sales.count(sale => sale.look == look))
+
+  call.wish.rate() * @offer(look)
+}
+
 pub fn Ledger.sale_of(self, bulb: Int, year: Int) -> Sale? {
   @sales.first_where(sale => sale.bulb == bulb and sale.year == year)
 }
 
 pub fn Ledger.takings(self) -> Int { @sales.sum(sale => sale.price) }
 
-// Sells a flower at the price on offer, and returns that price.
-pub fn Ledger.sell(edit self, year: Int, bulb: Int, variety: Int, look: Look) -> Guilders {
-  claim result == old @offer(look)
-  claim @sales == old @sales + [Sale { year, bulb, variety, look, price: result }]
+// Sells a flower at the price on offer, at market or to a collector, and returns that price.
+pub fn Ledger.sell(
+  edit self,
+  year: Int,
+  bulb: Int,
+  variety: Int,
+  look: Look,
+  call: Call? = none,
+) -> Guilders {
+  claim result == if call is some(answered) { old @bid(answered, look) } else { old @offer(look) }
+  claim @sales == old @sales + [Sale { year, bulb, variety, look, price: result, call }]
   claim @sold_like(look) == old @sold_like(look) + 1
 
   // A sale doesn't touch the price of any other pattern.
@@ -68,7 +94,7 @@ pub fn Ledger.sell(edit self, year: Int, bulb: Int, variety: Int, look: Look) ->
     other == look or @sold_like(other) == (old self).sold_like(other)
   }
 
-  paid = @offer(look)
-  @sales.push(Sale { year, bulb, variety, look, price: paid })
+  paid = rate(call) * @offer(look)
+  @sales.push(Sale { year, bulb, variety, look, price: paid, call })
   paid
 }
