@@ -65,7 +65,7 @@ main { max-width: 90rem; margin-inline: auto; padding: 0.8rem 1rem }
 .shed { display: grid; grid-template-columns: minmax(0, 1fr) 21rem; gap: 0.6rem }
 
 /* The commissions and the card stay in sight together. In a short window, the card scrolls. */
-@media (width >= 960px) {
+@media (width >= 960px) and (height >= 560px) {
   .indoors:has(#card) { position: sticky; top: 0.8rem; display: flex; flex-direction: column; max-height: calc(100dvh - 1.6rem) }
 }
 

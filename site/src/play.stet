@@ -7,6 +7,7 @@ import widgets/toasts
 import ./rules/beds { Plot }
 import ./rules/bulb
 import ./rules/choices
+import ./rules/collectors { Call }
 import ./rules/game { Game }
 import ./rules/garden { Tulip }
 import ./rules/refusal { Refusal }
@@ -136,6 +137,12 @@ pub fn sell(id: Int) {
   price = attempt(@current, it => it.sell(id)) else return
   choose(none)
   toasts.show("Sold for {words.money(price)}.", kind: :success, duration: 2s)
+}
+
+pub fn deliver(id: Int, call: Call) {
+  price = attempt(@current, it => it.deliver(id, call)) else return
+  choose(none)
+  toasts.show("{call.collector.label} paid {words.money(price)}.", kind: :success, duration: 2s)
 }
 
 pub fn sow(mother: Int, father: Int) { _ = attempt(@current, it => it.sow(mother, father)) }

@@ -145,6 +145,9 @@ view Growing(id: Int, tulip: Tulip) {
       stem={760}
     />
   </span>
+  if not play.current.calls_for(tulip).is_empty() {
+    <span class="wanted"><Icon name={icons.star}/><span class="words">"wanted"</span></span>
+  }
   <span class="tag" class.broken={tulip.bulb.is_sick()}>
     <span class="name">{play.current.varieties[tulip.bulb.variety].name}</span>
     <b>

@@ -26,9 +26,25 @@
 dl { display: grid; grid-template-columns: 4.3rem 1fr; gap: 0.3rem 0.5rem; font-size: 0.95rem; line-height: 1.3 }
 dt { color: var(--faded-ink); font-variant: small-caps }
 
-.choices { position: sticky; bottom: 0; display: flex; flex-wrap: wrap; gap: 0.4rem; padding-block: 0.6rem 1.1rem; border-top: 1px solid var(--rule); background: var(--paper) }
+/* The buttons stay in sight if the card scrolls. They cover the foot of its frame, so they redraw it. */
+.choices {
+  position: sticky;
+  bottom: 0;
+  display: flex;
+  flex-wrap: wrap;
+  gap: 0.4rem;
+  padding-block: 0.6rem 0.85rem;
+  border-top: 1px solid var(--rule);
+  border-bottom: 4px solid var(--paper);
+  background: var(--paper);
+  box-shadow: inset 0 -1px var(--rule);
+}
+@media (height < 560px) {
+  .choices { position: static }
+}
 .choices p { width: 100%; text-align: center }
 .choices button { flex: 1 1 auto }
+.choices .delivery { width: 100%; padding-inline: 0.4rem; white-space: normal }
 
 /* On a narrow screen the card lies over the foot of the page, and leaves the beds in reach. */
 @media (width < 960px) {
@@ -46,5 +62,5 @@ dt { color: var(--faded-ink); font-variant: small-caps }
   .portrait :global(.bulb) { display: none }
   .heading { padding-right: 2rem; text-align: start }
   dl, .choices { grid-column: 1 / -1; font-size: 0.88rem }
-  .choices { padding-bottom: 0.7rem }
+  .choices { padding-bottom: 0.45rem }
 }

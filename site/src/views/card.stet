@@ -141,6 +141,7 @@ fn outlook(tulip: Tulip) -> Text {
 
 view SpringChoices(id: Int, tulip: Tulip) {
   var is_choosing_pollen = false
+  live calls = play.current.calls_for(tulip)
 
   if tulip.plot is none {
     <p class="aside">"It can be planted in autumn."</p>
@@ -149,8 +150,19 @@ view SpringChoices(id: Int, tulip: Tulip) {
   } else if tulip.is_seeding {
     <p class="aside">"It's been left to ripen its pod."</p>
   } else {
+    for call in @calls {
+      <button
+        class="primary delivery"
+        on.click={
+          return_focus()
+          play.deliver(id, call)
+        }
+      >
+        "Deliver to {call.collector.label} for {words.money(play.current.ledger.bid(call, tulip.bulb.look()))}"
+      </button>
+    }
     <button
-      class="primary"
+      class.primary={@calls.is_empty()}
       on.click={
         return_focus()
         play.sell(id)

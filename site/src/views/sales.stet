@@ -6,7 +6,16 @@ import ../play
 import ../rules/game { Game }
 import ../words
 
-data Row { bulb: Int, year: Int, tulip: Text, pattern: Text, paid: Int, today: Int }
+data Row {
+  bulb: Int,
+  year: Int,
+  tulip: Text,
+  pattern: Text,
+  collector: Text,
+  paid: Int,
+  today: Int,
+}
+
 Row is fields.Fields
 
 // The newest sale comes first.
@@ -16,6 +25,7 @@ fn rows(game: Game) -> List<Row> {
     year: sale.year,
     tulip: words.title(game, sale.variety, sale.look),
     pattern: words.describe(sale.look),
+    collector: sale.call?.collector.label else "",
     paid: sale.price,
     today: game.ledger.offer(sale.look),
   })
@@ -27,6 +37,7 @@ pub view Sales() {
     data_table.column("year", "Year", width: 90),
     data_table.column("tulip", "Tulip", width: 290),
     data_table.column("pattern", "Pattern"),
+    data_table.column("collector", "Collector", width: 170),
     data_table.column("paid", "Sold for", width: 110, numeric: true),
     data_table.column("today", "The next would fetch", width: 190, numeric: true),
   ]
@@ -52,6 +63,7 @@ pub view Sales() {
           "year" => "{row.year}"
           "tulip" => <Named row={row}/>
           "pattern" => "{row.pattern}"
+          "collector" => "{row.collector}"
           "paid" => <b>{words.money(row.paid)}</b>
           else => "{words.money(row.today)}"
         }
