@@ -12,6 +12,8 @@ pub fn of_season(game: Game) -> List<Item> {
   last_call(game)
     + events.filter_map(event => flower_news(game, event))
     + quiet_spring(game, events)
+    + call(game)
+    + forfeits(game)
     + losses(game, events)
     + seedlings(events)
     + warning(game)
@@ -24,6 +26,18 @@ fn last_call(game: Game) -> List<Item> {
       text: "The taverns are uneasy. This is the last spring that counts, so sell what you can.",
     },
   ]
+}
+
+pub fn call(game: Game) -> List<Item> {
+  if game.season != :spring { return [] }
+  caller = game.caller() else return []
+  [Item { text: "{caller.collector.label} has called, wishing for {words.wish(caller.wish)}." }]
+}
+
+fn forfeits(game: Game) -> List<Item> {
+  game.commissions.forfeited_in(game.year).map(it => Item {
+    text: "{it.call.collector.label} waited in vain for {words.wish(it.call.wish)}. You've forfeited {words.money(it.forfeit())}.",
+  })
 }
 
 fn flower_news(game: Game, event: Event) -> Item? {

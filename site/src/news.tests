@@ -1,3 +1,4 @@
+import ./helpers { accepting, with_purse }
 import ./rules/game { Game }
 
 fn texts(game: Game) -> List<Text> { of_season(game).map(item => item.text) }
@@ -32,7 +33,10 @@ test "a bulb that's too light to flower shows the sickness in its leaves" {
   var game = keeping([0, 1, 3, 5])
   game.move(game.divide(3), 7)
   game.wait_for_spring()
-  expect texts(game) == ["van der Eyck has mottled leaves. It has caught the sickness."]
+  expect texts(game) == [
+    "van der Eyck has mottled leaves. It has caught the sickness.",
+    "Admiral Reael has called, wishing for a flamed parrot tulip of any color.",
+  ]
 }
 
 test "seedlings are announced when they're ready, and again at their first flowering alone" {
@@ -57,4 +61,16 @@ test "a quiet spring names its dearest flower, if there is one" {
   bare.wait_for_spring()
   expect texts(game)[0] == "Nothing has broken this year. The finest to open was van der Eyck."
   expect texts(bare)[0] == "Nothing is in flower this year."
+}
+
+test "each forfeit is told in its own autumn alone, with what it cost" {
+  var game = with_purse(accepting(1, [1623, 1624], until: 1627), 250)
+  expect not texts(game).any(text => text.contains("forfeited"))
+  game.lift()
+  expect texts(game).filter(text => text.contains("forfeited"))
+    == ["Madam Olycan waited in vain for a feathered rose of any form. You've forfeited ƒ200."]
+  pass_year(edit game)
+  expect texts(game).filter(text => text.contains("forfeited")) == [
+    "Admiral Reael waited in vain for a flamed parrot tulip of any color. You've forfeited ƒ50.",
+  ]
 }

@@ -117,6 +117,18 @@ test "a garden from before commissions opens as it was, and the same moves still
   expect from_save(before_commissions) == busy_game()
 }
 
+test "a garden from before commissions meets its present year's caller" with test_tabs {
+  tab = open_tab("/")
+  tab.store(:unsent, "game", before_commissions)
+  tab.reload()
+  expect text_of(tab, ".sky h2") == "Spring 1626" and tab.count(css("#refused, .held")) == 0
+  expect tab.has_text(css(".news"), "Widow Six has called")
+  tab.click("Accept")
+  tab.reload()
+  expect text_of(tab, ".held")
+    == "Widow Six 3× market · due 1630 A flamed cupped tulip of any color"
+}
+
 const billion = 1_000_000_000
 
 test "a save is refused if a date, an id, an age or a price in it is impossible" {

@@ -28,6 +28,9 @@ view Letter() {
       "So keep a plain line alive beside the glorious one, and make your fortune by {game.last_year}. This madness can't last."
     </p>
     <p class="signature">"Aunt Griet"</p>
+    for place, item in news.call(play.current) key place {
+      <p id="postscript">"P.S. {item.text}"</p>
+    }
     <p class="aside">"Choose a flower to begin."</p>
   </section>
 }

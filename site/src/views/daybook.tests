@@ -13,7 +13,10 @@ test "a break is announced at its price, and meets an ambition" {
   tab = open_game(game)
   expect tab.count(css(".met")) == 0
   turn_season(tab)
-  expect tab.texts(css(".news li")) == ["Gouda has broken! It opened at ƒ492."]
+  expect tab.texts(css(".news li")) == [
+    "Gouda has broken! It opened at ƒ492.",
+    "Admiral Reael has called, wishing for a flamed parrot tulip of any color.",
+  ]
   expect tab.count(css("#plot-7 [data-streak=flamed]")) == 1
   expect tab.texts(css(".met")) == ["Break a clean tulip (done)"]
   turn_season(tab)
@@ -64,4 +67,9 @@ test "a plum tulip isn't dark enough to count as sable" {
   expect open_game(gardeners.played(:breeder, 0, 1636))
     .texts(css(".met"))
     .has("Flower a sable tulip (done)")
+}
+
+test "the first caller is told of in the letter, which stands in for that spring's news" {
+  expect text_of(open_game(Game(1)), "#postscript")
+    == "P.S. Madam Olycan has called, wishing for a feathered rose of any form."
 }
