@@ -5,6 +5,7 @@ import ../paint/tulip as tulip_paint
 import ../play
 import ../rules/game { Game }
 import ../words
+import ./records
 
 data Row {
   bulb: Int,
@@ -31,8 +32,40 @@ fn rows(game: Game) -> List<Row> {
   })
 }
 
+table Showing | label: Str {
+  sales       | "Sales"
+  commissions | "Commissions"
+}
+
 pub view Sales() {
+  var showing = Showing.sales
   live ledger = play.current.ledger
+
+  <header class="page-heading">
+    <hgroup>
+      <h2>"The Ledger"</h2>
+      <p id="takings" class="aside">
+        "{@ledger.sales.size.with_noun("flower", "flowers")} sold for {words.money(@ledger.takings())}. "
+        "Buyers go by looks alone, and never forget what they've already bought."
+      </p>
+    </hgroup>
+    <div class="segmented" role="group" aria-label="Records to show">
+      for choice in Showing.all {
+        <button aria-pressed={@showing == choice} on.click={@showing = choice}>
+          {choice.label}
+        </button>
+      }
+    </div>
+  </header>
+  <div class="panel book">
+    match @showing {
+      :sales => <SalesTable/>
+      :commissions => <records.Table/>
+    }
+  </div>
+}
+
+view SalesTable() {
   live columns = [
     data_table.column("year", "Year", width: 90),
     data_table.column("tulip", "Tulip", width: 290),
@@ -43,33 +76,22 @@ pub view Sales() {
   ]
   live table = data_table.table(rows(play.current), row => "{row.bulb}", @columns, is_paged: false)
 
-  <header class="page-heading">
-    <hgroup>
-      <h2>"The Ledger"</h2>
-      <p id="takings" class="aside">
-        "{@ledger.sales.size.with_noun("flower", "flowers")} sold for {words.money(@ledger.takings())}. "
-        "Buyers go by looks alone, and never forget what they've already bought."
-      </p>
-    </hgroup>
-  </header>
-  <div class="panel book">
-    <data_table.Table
-      table={@table}
-      label="Sales"
-      empty="Nothing has been sold yet. Choose a flower in spring."
-    >
-      view cell(row, field) {
-        match field {
-          "year" => "{row.year}"
-          "tulip" => <Named row={row}/>
-          "pattern" => "{row.pattern}"
-          "collector" => "{row.collector}"
-          "paid" => <b>{words.money(row.paid)}</b>
-          else => "{words.money(row.today)}"
-        }
+  <data_table.Table
+    table={@table}
+    label="Sales"
+    empty="Nothing has been sold yet. Choose a flower in spring."
+  >
+    view cell(row, field) {
+      match field {
+        "year" => "{row.year}"
+        "tulip" => <Named row={row}/>
+        "pattern" => "{row.pattern}"
+        "collector" => "{row.collector}"
+        "paid" => <b>{words.money(row.paid)}</b>
+        else => "{words.money(row.today)}"
       }
-    </data_table.Table>
-  </div>
+    }
+  </data_table.Table>
 }
 
 view Named(row: Row) {
