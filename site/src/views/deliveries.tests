@@ -51,7 +51,7 @@ test "a sale at market lowers a collector's price, and the ledger names the coll
   tab.click("Deliver to Merchant Trip for ƒ984")
   tab.click("Ledger")
   expect tab.texts(css("tbody tr:has(.named)")) == [
-    "1623 Generael Gouda Flamed crimson on white, cupped petals Merchant Trip ƒ984 ƒ246",
+    "1623 Generael Gouda to Merchant Trip Flamed crimson on white, cupped petals ƒ984 ƒ246",
     "1623 Generael Gouda Flamed crimson on white, cupped petals ƒ492 ƒ246",
   ]
 }

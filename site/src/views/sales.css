@@ -2,3 +2,4 @@
 .book :global(:is(th, td)) { background: var(--paper) }
 .named { display: flex; gap: 0.6rem; align-items: center; font-style: italic }
 .named :global(.head) { flex: none; width: 2.3rem }
+.named small { display: block; color: var(--madder); font-style: normal; line-height: 1 }

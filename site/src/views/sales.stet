@@ -12,7 +12,7 @@ data Row {
   year: Int,
   tulip: Text,
   pattern: Text,
-  collector: Text,
+  collector: Text?,
   paid: Int,
   today: Int,
 }
@@ -26,7 +26,7 @@ fn rows(game: Game) -> List<Row> {
     year: sale.year,
     tulip: words.title(game, sale.variety, sale.look),
     pattern: words.describe(sale.look),
-    collector: sale.call?.collector.label else "",
+    collector: sale.call?.collector.label,
     paid: sale.price,
     today: game.ledger.offer(sale.look),
   })
@@ -70,7 +70,6 @@ view SalesTable() {
     data_table.column("year", "Year", width: 90),
     data_table.column("tulip", "Tulip", width: 290),
     data_table.column("pattern", "Pattern"),
-    data_table.column("collector", "Collector", width: 170),
     data_table.column("paid", "Sold for", width: 110, numeric: true),
     data_table.column("today", "The next would fetch", width: 190, numeric: true),
   ]
@@ -86,7 +85,6 @@ view SalesTable() {
         "year" => "{row.year}"
         "tulip" => <Named row={row}/>
         "pattern" => "{row.pattern}"
-        "collector" => "{row.collector}"
         "paid" => <b>{words.money(row.paid)}</b>
         else => "{words.money(row.today)}"
       }
@@ -99,6 +97,9 @@ view Named(row: Row) {
     if play.current.ledger.sale_of(row.bulb, row.year) is some(sale) {
       <tulip_paint.Head look={sale.look} hand={tulip_paint.hand_for(sale.bulb, sale.year)}/>
     }
-    {row.tulip}
+    <span>
+      {row.tulip}
+      if row.collector is some(collector) { " " <small>"to {collector}"</small> }
+    </span>
   </span>
 }
