@@ -50,6 +50,23 @@ test "the help gives what each trait is worth" {
   expect tab.count(css("dialog")) == 0
 }
 
+test "the help explains commissions, and fits a phone" {
+  tab = open_tab("/")
+  tab.resize(360, 740)
+  tab.click("How to play")
+  for rule in [
+    "each spring until 1636",
+    "hold 3",
+    "due 4 springs after the call, or in 1637",
+    "3 times its market price, or 8 times",
+    "forfeit ƒ200",
+  ] {
+    expect tab.has_text(css("#about-commissions"), rule)
+  }
+
+  expect not tab.overflows_horizontally(css("html, dialog"))
+}
+
 test "each page fits a phone, and the card leaves its buttons in sight" {
   tab = open_tab("/")
   tab.resize(360, 740)

@@ -2,7 +2,7 @@
 import ../paint/tulip as tulip_paint
 import ../play
 import ../rules/collectors { Call }
-import ../rules/commissions { most_held }
+import ../rules/commissions { full_forfeit, most_held }
 import ../rules/genes { Look }
 import ../words
 
@@ -37,7 +37,7 @@ view Offer(call: Call) {
         if @is_full {
           "You can hold only {most_held} at once."
         } else {
-          "The offer lapses after this autumn."
+          "Open until this autumn ends. Failing to deliver costs {words.money(full_forfeit)}."
         }
       </small>
       <button

@@ -11,6 +11,8 @@ test "the garden shows a caller's terms in both seasons, and Undo hands them bac
   terms = "Merchant Trip 3× market · due 1627 A flamed crimson of any form"
   expect text_of(tab, ".offer .terms") == terms
   expect tab.count(css(".offer [data-color=crimson][data-streak=flamed]")) == 1
+  expect text_of(tab, "#offer-note")
+    == "Open until this autumn ends. Failing to deliver costs ƒ200."
   tab.click("Accept")
   expect text_of(tab, ".held") == terms and tab.count(css(".offer")) == 0
   expect tab.is_focused(css("#commissions"))

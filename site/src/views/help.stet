@@ -3,6 +3,9 @@ import widgets/dialog
 import ../paint/tulip as tulip_paint
 import ../play
 import ../rules/bulb
+import ../rules/collectors
+import ../rules/commissions
+import ../rules/game
 import ../rules/genes { Color, Form, Ground, Look, Streak }
 import ../rules/market
 import ../rules/nursery
@@ -32,6 +35,14 @@ pub view Help(on.close) {
       <dt>"Seed"</dt>
       <dd>
         "It always comes clean, mixes its parents' traits, and flowers after {nursery.years_to_flower} years."
+      </dd>
+      <dt>"Collectors"</dt>
+      <dd id="about-commissions">
+        "One calls each spring until {game.last_year - 1}, with a commission that you can accept that spring or "
+        "autumn. You can hold {commissions.most_held}. Each is due {collectors.years_to_deliver} springs after the call, or in {game.last_year} if that's sooner. "
+        "Deliver a flower that fits from its card, for {collectors.broken_rate} times its market price, or {collectors.plain_rate} times if it's "
+        "plain. If you lift the bulbs in the due year without delivering, you forfeit "
+        "{words.money(commissions.full_forfeit)}, or your whole purse if that's less. The ledger keeps them all."
       </dd>
       <dt>"Prices"</dt>
       <dd>
