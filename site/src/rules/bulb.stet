@@ -94,6 +94,9 @@ pub fn Bulb.divide(edit self) -> Bulb {
   // No weight is made or lost, and dividing never costs the mother her flower.
   claim if succeeds { result.weight + @weight == old @weight and @can_flower() }
 
+  // What the gardener is told of the daughter beforehand is true.
+  claim if succeeds { (result.weight >= 100) == old @daughter_can_flower() }
+
   if not @can_divide() { fail TooLight {} }
   share = @daughter_weight()
   @weight -= share
@@ -101,6 +104,7 @@ pub fn Bulb.divide(edit self) -> Bulb {
 }
 
 pub fn Bulb.daughter_weight(self) -> Int { @weight * 2 / 5 }
+pub fn Bulb.daughter_can_flower(self) -> Bool { @daughter_weight() >= flowering_weight }
 
 // What the sickness will take from the bulb this year.
 pub fn Bulb.toll(self) -> Int {

@@ -181,9 +181,20 @@ view SpringChoices(id: Int, tulip: Tulip) {
 
 view AutumnChoices(id: Int, tulip: Tulip) {
   live share = tulip.bulb.daughter_weight()
+  live is_daughter_light = tulip.bulb.can_divide() and not tulip.bulb.daughter_can_flower()
 
   <p class="aside">"Choose an empty plot to plant it there."</p>
-  <button class="primary" disabled={not tulip.bulb.can_divide()} on.click={play.divide(id)}>
+  if @is_daughter_light {
+    <p id="light-daughter" class="aside">
+      "Its daughter would be too light to flower next spring."
+    </p>
+  }
+  <button
+    class="primary"
+    disabled={not tulip.bulb.can_divide()}
+    aria-describedby={if @is_daughter_light { "light-daughter" } else { none }}
+    on.click={play.divide(id)}
+  >
     if tulip.bulb.can_divide() {
       "Divide into {tulip.bulb.weight - @share} and {@share}"
     } else {

@@ -61,6 +61,29 @@ test "a sick bulb's daughter is sick too, and is left in hand to plant" {
   expect text_of(tab, "#plot-4 .risk") == "50% risk"
 }
 
+test "the card warns of a daughter who won't flower next spring" {
+  (weight, label, is_warned) = each(
+    (199, "Too light to divide", false),
+    (200, "Divide into 120 and 80", true),
+    (249, "Divide into 150 and 99", true),
+    (250, "Divide into 150 and 100", false),
+  )
+  var game = Game(1)
+  game.lift()
+  tab = open_game(
+    json.decode<Game>(json.encode(game).replace(`"weight":250`, "\"weight\":{weight}"))
+  )
+  tab.click(css("#plot-1"))
+  expect tab.is_visible(label)
+  expect tab.is_visible("Its daughter would be too light to flower next spring.") == is_warned
+  if weight >= 200 {
+    tab.click(label)
+    tab.click(css("#plot-3"))
+    turn_season(tab)
+    expect tab.count(css("#plot-3 .flower")) == if is_warned { 0 } else { 1 }
+  }
+}
+
 test "a bulb can be shelved and composted, but not moved in spring" {
   tab = open_tab("/")
   tab.click(css("#plot-9"))
