@@ -56,7 +56,12 @@ pub live chosen_tulip: Tulip? = if @chosen is some(id) {
   none
 }
 
-pub fn choose(id: Int?) { @chosen = id }
+// Whether the next bulb that's pressed will change places with the chosen one.
+pub var is_swapping = false
+
+pub fn choose(id: Int?) { (@chosen, @is_swapping) = (id, false) }
+
+pub fn toggle_swapping() { @is_swapping = not @is_swapping }
 
 // Another tab has saved. In its game, the chosen id may be some other tulip's.
 fn catch_up() {
@@ -152,6 +157,20 @@ pub fn divide(id: Int) { choose(attempt(@current, it => it.divide(id)) else retu
 
 pub fn move(id: Int, to: Plot?) {
   if attempt(@current, it => it.move(id, to)) is not none { choose(none) }
+}
+
+// Two bulbs on the shelf have no places to change.
+pub fn can_swap_with(other: Int) -> Bool {
+  chosen_one = @chosen_tulip else return false
+  @is_swapping and @current.garden.tulips.get(other)?.plot != chosen_one.plot
+}
+
+pub fn swap_with(other: Int) {
+  id = @chosen else return
+  match @current.garden.tulips.get(other)?.plot {
+    some(plot) => move(id, plot)
+    none => move(other, @chosen_tulip?.plot)
+  }
 }
 
 pub fn compost(id: Int) { _ = attempt(@current, it => it.compost(id)) }

@@ -176,6 +176,7 @@ const ways_to_save: List<(Season, List<Text>)> = [
   (:spring, ["How to play", "Start a new garden", "Dig it all up"]),
   (:autumn, ["#plot-1", "Divide into 150 and 100"]),
   (:autumn, ["#plot-1", "#plot-3"]),
+  (:autumn, ["#plot-1", "Swap…", "#plot-2"]),
   (:autumn, ["#plot-1", "Shelve"]),
   (:autumn, ["#plot-1", "Shelve", "#shelved-1", "Compost"]),
   (:autumn, ["Buy ƒ252"]),

@@ -121,6 +121,7 @@
 }
 .tag.broken { background: var(--madder); color: #fff }
 .tag.invitation { outline: 1px dashed var(--gold); background: none; color: var(--gold) }
+.swappable { position: absolute; inset: 2px; border: 1px dashed var(--gold); border-radius: 6px }
 .name { overflow: hidden; font-style: italic; text-overflow: ellipsis }
 
 .risk {

@@ -74,7 +74,7 @@ view PlotButton(plot: Plot) {
 
   fn press() {
     if @occupant is some(id) {
-      card.toggle(id)
+      card.press(id)
     } else if play.chosen is some(id) and play.chosen_tulip is not none {
       play.move(id, plot)
     } else {
@@ -123,7 +123,7 @@ pub view Shelf() {
             id="shelved-{id}"
             class="plain plot"
             aria-pressed={play.chosen == id}
-            on.click={card.toggle(id)}
+            on.click={card.press(id)}
             on.pointerdown={carrying.press(id, event)}
           >
             <Lifted id={id} tulip={tulip}/>
@@ -179,4 +179,5 @@ view Lifted(id: Int, tulip: Tulip) {
     <b>"{tulip.bulb.weight} az"</b>
     if tulip.bulb.is_sick() { <span class="sr-only">"sick"</span> }
   </span>
+  if play.can_swap_with(id) { <span class="swappable"><span class="sr-only">"Swap with this"</span></span> }
 }

@@ -44,6 +44,7 @@ dt { color: var(--faded-ink); font-variant: small-caps }
 }
 .choices p { width: 100%; text-align: center }
 #light-daughter { color: var(--madder) }
+.choices [aria-pressed=true] { box-shadow: inset 0 0 0 2px var(--madder) }
 .choices button { flex: 1 1 auto }
 .choices .delivery { width: 100%; padding-inline: 0.4rem; white-space: normal }
 

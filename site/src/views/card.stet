@@ -10,8 +10,15 @@ import ../words
 import ./naming
 import ./seeds
 
-pub fn toggle(id: Int) {
+// A tulip has been pressed, in its plot or on the shelf.
+pub fn press(id: Int) {
   if play.chosen == id { return close() }
+  if play.can_swap_with(id) {
+    // A bulb that leaves the shelf takes its button with it, so the keyboard follows it.
+    if play.current.garden.tulips.get(id)?.plot is none { return_focus() }
+    return play.swap_with(id)
+  }
+
   play.choose(id)
   Window.focus("card")
 }
@@ -183,7 +190,13 @@ view AutumnChoices(id: Int, tulip: Tulip) {
   live share = tulip.bulb.daughter_weight()
   live is_daughter_light = tulip.bulb.can_divide() and not tulip.bulb.daughter_can_flower()
 
-  <p class="aside">"Choose an empty plot to plant it there."</p>
+  <p id="placing" class="aside" aria-live="polite">
+    if play.is_swapping {
+      "Now choose the bulb to change places with."
+    } else {
+      "Choose an empty plot to plant it there."
+    }
+  </p>
   if @is_daughter_light {
     <p id="light-daughter" class="aside">
       "Its daughter would be too light to flower next spring."
@@ -200,6 +213,15 @@ view AutumnChoices(id: Int, tulip: Tulip) {
     } else {
       "Too light to divide"
     }
+  </button>
+  <button
+    aria-pressed={play.is_swapping}
+    on.click={
+      play.toggle_swapping()
+      if play.is_swapping { return_focus() }
+    }
+  >
+    "Swap…"
   </button>
   if tulip.plot is not none {
     <button on.click={play.move(id, none)}>"Shelve"</button>

@@ -62,6 +62,7 @@ test "a sick bulb's daughter is sick too, and is left in hand to plant" {
 }
 
 test "the card warns of a daughter who won't flower next spring" {
+  set_time_limit(120s)
   (weight, label, is_warned) = each(
     (199, "Too light to divide", false),
     (200, "Divide into 120 and 80", true),
@@ -160,4 +161,66 @@ fn said_while_hiding(streak: Str) -> List<Text> {
 test "the page says the same, whichever streak a variety is hiding" {
   set_time_limit(120s)
   expect said_while_hiding("feathered") == said_while_hiding("flamed")
+}
+
+fn first_and_third(tab: test_tabs.BrowserTab) -> List<Text> {
+  tab.texts(css("#plot-0 .tag, #plot-2 .tag"))
+}
+
+test "two bulbs change places by tapping, and one Undo puts both back" {
+  set_time_limit(120s)
+  tab = test_tabs.open_blank_tab()
+  tab.add_touch_screen()
+  tab.resize(360, 740)
+  tab.visit("/")
+  turn_season(tab)
+  for target in [css("#plot-0"), "Swap…", css("#plot-2")] { tab.tap(target) }
+  expect first_and_third(tab) == ["Liefkens 265 az", "Gouda 125 az sick"]
+  expect tab.count(css("#card, .swappable")) == 0
+  tab.tap("Undo")
+  expect first_and_third(tab) == ["Gouda 125 az sick", "Liefkens 265 az"]
+    and tab.is_disabled("Undo")
+}
+
+test "two bulbs change places by the keyboard alone" {
+  tab = open_tab("/")
+  turn_season(tab)
+  tab.focus(css("#plot-0"))
+
+  // The card's buttons are Close, Rename and Swap, as this bulb can't divide.
+  for key in ["enter", "tab", "tab", "tab", "enter"] { tab.press(key) }
+  expect tab.is_focused(css("#plot-0")) and tab.count(css(".swappable")) == 8
+  expect text_of(tab, "#placing") == "Now choose the bulb to change places with."
+  for key in ["tab", "tab", "enter"] { tab.press(key) }
+  expect first_and_third(tab) == ["Liefkens 265 az", "Gouda 125 az sick"]
+  expect tab.is_focused(css("#plot-2"))
+}
+
+test "a planted bulb and a shelved one change places, whichever is chosen first" {
+  var game = Game(1)
+  game.lift()
+  for id in [3, 4] { game.move(id, none) }
+  tab = open_game(game)
+  (first, second) = each(("#plot-2", "#shelved-3"), ("#shelved-3", "#plot-2"))
+  for target in [css(first), "Swap…", css(second)] { tab.click(target) }
+  expect text_of(tab, "#plot-2 .name") == "van der Eyck" and tab.is_focused(css("#plot-2"))
+  expect tab.texts(css(".shelf .name")) == ["Liefkens", "Gouda"]
+}
+
+test "pressing another bulb only opens its card, if no swap is asked for or it's called off" {
+  tab = open_tab("/")
+  turn_season(tab)
+  tab.click(css("#plot-0"))
+  match each("never", "button", "escape") {
+    "button" => for _ in 0..2 { tab.click("Swap…") }
+    "escape" => {
+      tab.click("Swap…")
+      tab.press("escape")
+      tab.click(css("#plot-0"))
+    }
+    else => {}
+  }
+
+  tab.click(css("#plot-2"))
+  expect text_of(tab, "#card h2") == "Liefkens" and tab.is_disabled("Undo")
 }

@@ -59,7 +59,7 @@ view News() {
       if play.is_spring {
         "Choose a flower to sell it or save its seed."
       } else {
-        "Choose a bulb to divide it, or drag it to another plot. A plot's percentage is the chance of sickening there."
+        "Choose a bulb to divide, move or swap it, or drag it to another plot. A plot's percentage is the chance of sickening there."
       }
     </p>
   </section>
