@@ -88,6 +88,7 @@ view Garden() {
       on.touchmove={if carrying.carried is not none { event.prevent_default() }}
     >
       <carrying.BulbInHand/>
+      <daybook.FirstStep/>
       <beds.Scene/>
       <div class="shed"><beds.Shelf/><seeds.Trays/></div>
     </div>

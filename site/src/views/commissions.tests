@@ -146,3 +146,13 @@ test "a yes to one forfeit isn't taken for another, if a second tab has played m
   wait(1s)
   expect text_of(second, ".sky h2") == "Autumn 1628" and text_of(second, "#purse") == "ƒ0"
 }
+
+test "three commissions and a caller fit a phone, and so does the question before a forfeit" {
+  set_time_limit(120s)
+  tab = open_game(accepting(1, [1623, 1624, 1625], until: 1627))
+  tab.resize(320, 640)
+  expect tab.count(css("#commissions li")) == 4
+  expect not tab.overflows_horizontally(css("html, #commissions"))
+  turn_season(tab)
+  expect tab.is_visible("Lift and forfeit") and not tab.overflows_horizontally(css("dialog"))
+}

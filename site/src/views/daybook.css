@@ -3,7 +3,12 @@ ul { display: grid; gap: 0.2rem; padding: 0; list-style: none }
 li { margin: 0; line-height: 1.25 }
 .aside { line-height: 1.25 }
 
-.letter { display: grid; gap: 0.5rem; padding: 1rem 1.2rem; font-size: 1.03rem; font-style: italic; line-height: 1.35 }
+#first-step { padding-bottom: 0.4rem; font-size: 0.95rem; line-height: 1.25 }
+@media (width >= 960px) {
+  #first-step { display: none }
+}
+
+.letter { outline: none; display: grid; gap: 0.5rem; padding: 1rem 1.2rem; font-size: 1.03rem; font-style: italic; line-height: 1.35 }
 .letter p:first-child { color: var(--madder); font-size: 1.3rem }
 .signature { text-align: end }
 .letter .aside { padding-top: 0.5rem; border-top: 1px solid var(--rule); color: var(--ink); font-style: normal; font-weight: 700; text-align: center }

@@ -8,16 +8,37 @@ import ../rules/game
 import ../words
 import ./pedlar
 
+live is_first_spring = play.current.year == game.first_year and play.is_spring
+
 pub view Daybook() {
   <aside class="daybook">
-    if play.current.year == game.first_year and play.is_spring { <Letter/> } else { <News/> }
+    if @is_first_spring { <Letter/> } else { <News/> }
     if not play.is_spring { <pedlar.Basket/> }
     <Ambitions/>
   </aside>
 }
 
+// On a narrow screen the letter is far below the beds, so this goes above them.
+pub view FirstStep() {
+  if @is_first_spring {
+    <p id="first-step" class="panel">
+      <b>"Choose a flower to begin."</b>
+      " Sell it or save its seed, then lift the bulbs. "
+      <button
+        class="link"
+        on.click={
+          play.choose(none)
+          Window.focus("letter")
+        }
+      >
+        "Read your aunt's letter"
+      </button>
+    </p>
+  }
+}
+
 view Letter() {
-  <section class="panel letter" aria-label="A letter from your aunt">
+  <section id="letter" class="panel letter" tabindex="-1" aria-label="A letter from your aunt">
     <p>"The garden is yours now, child."</p>
     <p>
       "Collectors will pay fortunes for the streaked ones. But the streaks are a sickness. It creeps "

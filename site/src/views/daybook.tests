@@ -73,3 +73,22 @@ test "the first caller is told of in the letter, which stands in for that spring
   expect text_of(open_game(Game(1)), "#postscript")
     == "P.S. Madam Olycan has called, wishing for a feathered rose of any form."
 }
+
+test "a phone's first screen says what to do, and leads to the letter" {
+  set_time_limit(120s)
+  tab = open_tab("/")
+  tab.resize(360, 640)
+  (step, flower) = (tab.bounding_box(css("#first-step")), tab.bounding_box(css("#plot-0")))
+  expect text_of(tab, "#first-step").starts_with("Choose a flower to begin.")
+  expect 0.0 < step.y < flower.y and flower.y + flower.height < 640.0
+  tab.click(css("#plot-0"))
+  tab.click("Read your aunt's letter")
+  expect 0.0 <= tab.bounding_box(css("#letter")).y < 400.0
+
+  tab.resize(1280, 800)
+  expect not tab.is_visible(css("#first-step"))
+  tab.resize(360, 640)
+  expect tab.is_visible(css("#first-step"))
+  turn_season(tab)
+  expect not tab.is_visible(css("#first-step"))
+}
