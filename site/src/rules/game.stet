@@ -368,14 +368,18 @@ pub fn call_in(luck: Int, year: Int) -> Call? {
   collectors.call(luck, call_year, edit dice)
 }
 
-pub fn Game.caller(self) -> Call? {
-  claim result == call_in(@luck, @year)
+pub fn Game.caller(self) -> Call? { call_in(@luck, @year) }
 
-  call_in(@luck, @year)
+// Nothing that's grown or done changes who calls, or what for.
+pub proof fn callers_follow_from_luck(a: Game, b: Game) {
+  require a.luck == b.luck and a.year == b.year
+  claim a.caller() == b.caller()
 }
 
 // This year's call, until it's accepted.
 pub fn Game.offer(self) -> Call? {
+  claim result is none or result == call_in(@luck, @year)
+
   if @commissions.has_year(@year) { none } else { @caller() }
 }
 

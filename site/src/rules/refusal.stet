@@ -13,7 +13,7 @@ pub table Refusal      | message: Str {
   lot_is_gone          | "The pedlar has already sold that bulb."
   no_offer             | "No collector is waiting for an answer."
   too_many_commissions | "You can't hold any more commissions."
-  not_held | "You don't hold that commission."
-  not_wished_for | "That isn't the flower that the collector wants."
+  not_held             | "You don't hold that commission."
+  not_wished_for       | "That isn't the flower that the collector wants."
   changed_elsewhere    | "The garden has changed in another tab, so nothing was done."
 }

@@ -179,5 +179,7 @@ view Lifted(id: Int, tulip: Tulip) {
     <b>"{tulip.bulb.weight} az"</b>
     if tulip.bulb.is_sick() { <span class="sr-only">"sick"</span> }
   </span>
-  if play.can_swap_with(id) { <span class="swappable"><span class="sr-only">"Swap with this"</span></span> }
+  if play.can_swap_with(id) {
+    <span class="swappable"><span class="sr-only">"Swap with this"</span></span>
+  }
 }
