@@ -589,6 +589,13 @@ pub fn Game.wait_for_spring(edit self) {
     if was.bulb.is_sick() or (old @garden).is_out_of_reach(was) { @garden.tulips.get(id) == was }
   }
 
+  // Every bulb comes up where it was left, and the winter sets none to seed.
+  claim every id, was in (old @garden).tulips {
+    @garden.tulips.get(id) is some(now)
+      and now.plot == was.plot
+      and now.is_seeding == was.is_seeding
+  }
+
   claim if succeeds { @has_painted_flowers(old @catalog.blooms.size) }
 
   @check_autumn()

@@ -204,6 +204,7 @@ pub fn Garden.spread_sickness(edit self, rolls: [Roll]) {
   claim every id, was in old @tulips {
     @tulips.get(id) is some(now)
       and now.plot == was.plot
+      and now.is_seeding == was.is_seeding
       and now.bulb.weight == was.bulb.weight
       and now.bulb.is_sick() == (was.bulb.is_sick() or (old self).is_bitten(was, rolls))
   }
