@@ -136,23 +136,6 @@
   font-weight: 700;
 }
 
-.wanted {
-  position: absolute;
-  bottom: 1.65rem;
-  display: flex;
-  gap: 0.15em;
-  align-items: center;
-  padding: 0.1em 0.35em;
-  border-radius: 1em;
-  background: var(--gold);
-  box-shadow: 0 1px 2px #0007;
-  color: var(--ink);
-  font-size: 0.75rem;
-  font-weight: 700;
-  line-height: 1.2;
-}
-.wanted :global(svg) { fill: currentColor }
-
 .meadow {
   position: relative;
   grid-column: 1 / -1;
@@ -203,6 +186,4 @@
   .lifted { top: 24% }
   .risk { top: 0.2rem; right: 1px; font-size: 0.68rem }
   .risk :global(svg) { display: none }
-  .wanted { bottom: 2rem; padding: 0.2em; font-size: 0.68rem }
-  .wanted .words { position: absolute; clip-path: inset(50%); width: 1px; overflow: hidden }
 }

@@ -9,9 +9,11 @@ import ../play
 import ../rules/beds { Bed, Plot }
 import ../rules/game
 import ../rules/garden { Tulip }
+import ../rules/wanted
 import ../words
 import ./card
 import ./carrying
+import ./marks
 
 pub view Scene() {
   <section class="scene" data-season={play.current.season} aria-label="The garden">
@@ -145,9 +147,7 @@ view Growing(id: Int, tulip: Tulip) {
       stem={760}
     />
   </span>
-  if not play.current.calls_for(tulip).is_empty() {
-    <span class="wanted"><Icon name={icons.star}/><span class="words">"wanted"</span></span>
-  }
+  if not play.current.calls_for(tulip).is_empty() { <marks.Star mark={:wanted}/> }
   <span class="tag" class.broken={tulip.bulb.is_sick()}>
     <span class="name">{play.current.varieties[tulip.bulb.variety].name}</span>
     <b>
@@ -174,6 +174,7 @@ view Lifted(id: Int, tulip: Tulip) {
       }
     </span>
   </span>
+  if wanted.mark(play.current, tulip) is some(mark) { <marks.Star mark={mark}/> }
   <span class="tag" class.broken={tulip.bulb.is_sick()}>
     <span class="name">{play.current.varieties[tulip.bulb.variety].name}</span>
     <b>"{tulip.bulb.weight} az"</b>

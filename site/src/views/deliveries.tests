@@ -68,13 +68,13 @@ test "a plain wish takes only a plain flower of its form, that hasn't been left 
   expect marked_plots(tab) == [] and tab.count(css(".choices button")) == 0
 }
 
-test "no flower is marked for a caller who hasn't been accepted, or in autumn" {
+test "no flower is marked for a caller who hasn't been accepted, and a mark outlasts the lifting" {
   tab = open_game(Game(luck_for([(1623, :plain(:violet, :cup))])))
   expect marked_plots(tab) == []
   tab.click("Accept")
   expect marked_plots(tab) == [4]
   turn_season(tab)
-  expect marked_plots(tab) == []
+  expect marked_plots(tab) == [4]
 }
 
 test "a delivery makes room for a fourth caller, that spring or that autumn" {

@@ -1,7 +1,9 @@
 // The pedlar's basket.
 import ../paint/tulip as tulip_paint
 import ../play
+import ../rules/wanted
 import ../words
+import ./marks
 
 pub view Basket() {
   <section class="panel" aria-label="The pedlar">
@@ -19,6 +21,7 @@ pub view Basket() {
             <small>
               "{if lot.health == :clean { "Clean" } else { "Sick" }}, {lot.weight} azen"
             </small>
+            if wanted.lot_mark(play.current, number) is some(mark) { <marks.Star mark={mark}/> }
           </span>
           <button
             class="small"

@@ -1,0 +1,155 @@
+// Autumn's marks, in the beds, on the shelf and on the pedlar's lots.
+import json
+import test_tabs { BrowserTab, css }
+import ../helpers { accepting, luck_for, open_game, text_of, turn_season, with_purse }
+import ../rules/collectors { Wish }
+import ../rules/game { Game }
+
+with test_tabs
+
+const flamed_crimson: Wish = :broken_color(:flamed, :crimson)
+const gouda_marks: List<Text> = ["1 wanted", "2 wanted", "6 wanted if broken"]
+
+// The first spring, with one commission held.
+fn holding(wish: Wish) -> Game { accepting(luck_for([(1623, wish)]), [1623], until: 1623) }
+
+fn lifted(take game: Game) -> Game {
+  game.lift()
+  game
+}
+
+// The plots are counted from 1, as a player counts them.
+fn bed_marks(tab: BrowserTab) -> List<Text> {
+  List
+    .filled_by(12, plot => plot)
+    .flat_map(plot => tab.texts(css("#plot-{plot} .wanted")).map(mark => "{plot + 1} {mark}"))
+}
+
+test "lifting marks the bulbs that fit as they are, and those that would if they broke" {
+  tab = open_game(holding(flamed_crimson))
+  turn_season(tab)
+  expect bed_marks(tab) == gouda_marks
+}
+
+test "a daughter is marked only if she's heavy enough to flower" {
+  (weight, daughter) = each((250, "wanted Gouda 100 az sick"), (249, "Gouda 99 az sick"))
+  saved = json.encode(lifted(holding(flamed_crimson)))
+  tab = open_game(json.decode<Game>(saved.replace(`"weight":250`, "\"weight\":{weight}")))
+  tab.click(css("#plot-1"))
+  tab.click("Divide into 150 and {weight - 150}")
+  expect bed_marks(tab) == gouda_marks and text_of(tab, ".shelf .plot") == daughter
+}
+
+test "a plain bulb is wanted though it was left to seed, and whatever its plot's risk" {
+  var game = holding(:plain(:scarlet, :pointed))
+  if each(false, true) { game.sow(8, 8) }
+  tab = open_game(game)
+  turn_season(tab)
+  expect bed_marks(tab) == ["12 wanted"]
+  for plot in [11, 7] { tab.click(css("#plot-{plot}")) }
+  expect bed_marks(tab) == ["8 wanted"] and text_of(tab, "#plot-7 .risk") == "85% risk"
+}
+
+test "the marks come with accepting, go with Undo, and outlast a reload" {
+  tab = open_game(lifted(Game(luck_for([(1623, flamed_crimson)]))))
+  expect tab.count(css(".wanted")) == 0
+  tab.click("Accept")
+  expect bed_marks(tab) == gouda_marks
+  tab.click("Undo")
+  expect tab.count(css(".wanted")) == 0
+  tab.click("Accept")
+  tab.reload()
+  expect bed_marks(tab) == gouda_marks
+}
+
+// Autumn 1624, with commissions for a plain crimson cup and for a flamed crimson.
+fn holding_both() -> Game {
+  luck = luck_for([(1623, :plain(:crimson, :cup)), (1624, flamed_crimson)])
+  lifted(accepting(luck, [1623, 1624], until: 1624))
+}
+
+test "a bulb that earns both marks shows only that it's wanted" {
+  expect text_of(open_game(holding_both()), "#plot-5 .wanted") == "wanted"
+}
+
+// In 1623 this luck brings a wish for a marbled rose, and a pedlar who has one.
+fn offered_a_marbled_rose() -> Game {
+  with_purse(lifted(accepting(1174, [1623], until: 1623)), 201)
+}
+
+test "a wanted lot hands its mark to the bulb on the shelf" {
+  tab = open_game(offered_a_marbled_rose())
+  expect text_of(tab, ".lot:has(.wanted)")
+    == "Marbled rose on white, cupped petals Sick, 150 azen wanted Buy ƒ201"
+  tab.click("Buy ƒ201")
+  expect text_of(tab, ".shelf .wanted") == "wanted" and tab.count(css(".lot .wanted")) == 0
+  tab.click("Undo")
+  expect text_of(tab, ".lot .wanted") == "wanted"
+}
+
+test "spring marks only what can be delivered, and a filled commission marks nothing" {
+  tab = open_game(lifted(holding(flamed_crimson)))
+  turn_season(tab)
+  expect bed_marks(tab) == ["1 wanted", "2 wanted"]
+  tab.click(css("#plot-0"))
+  tab.click(css(".delivery"))
+  turn_season(tab)
+  expect text_of(tab, ".sky h2") == "Autumn 1624" and tab.count(css(".wanted")) == 0
+}
+
+test "a bulb on the shelf is marked in autumn, and not in spring" {
+  var game = lifted(holding(flamed_crimson))
+  for id in [1, 4] { game.move(id, none) }
+  expect open_game(game).texts(css(".shelf .wanted")) == ["wanted", "wanted if broken"]
+  game.wait_for_spring()
+  expect open_game(game).texts(css(".shelf .plot")) == ["Gouda 250 az sick", "Gouda 280 az"]
+}
+
+// All that the page says with the clean van der Eyck chosen, while a flamed violet is wished for.
+fn said_while_hiding(streak: Str) -> Text {
+  saved = json.encode(lifted(holding(:broken_color(:flamed, :violet))))
+  staged = saved.replace(`"marbled","vigor":"steady"`, "\"{streak}\",\"vigor\":\"steady\"")
+  game = json.decode<Game>(staged)
+  expect game.garden.tulip(3).bulb.genes.streak.name == streak
+  tab = open_game(game)
+  tab.click(css("#plot-4"))
+  tab.screen()
+}
+
+test "the page says the same, whether or not a hidden streak is the one that's wished for" {
+  expect said_while_hiding("flamed") == said_while_hiding("feathered")
+}
+
+test "a clean lot isn't marked for the streak that it's hiding" {
+  var luck = 0
+  while Game(luck).caller()?.wish != :broken_color(Game(luck).lots()[1].genes.streak, :violet)
+      or Game(luck).lots()[1].genes.color != :violet {
+    luck += 1
+  }
+
+  tab = open_game(lifted(accepting(luck, [1623], until: 1623)))
+  expect tab.count(css(".lot")) == 3 and tab.count(css(".lot .wanted")) == 0
+}
+
+fn are_apart(a: test_tabs.BoundingBox, b: test_tabs.BoundingBox) -> Bool {
+  a.x + a.width <= b.x or b.x + b.width <= a.x or a.y + a.height <= b.y or b.y + b.height <= a.y
+}
+
+test "at any width, each mark stays in its plot, covers no weight or risk, and has its own shape" {
+  set_time_limit(120s)
+  var game = lifted(holding(flamed_crimson))
+  for id in [1, 4] { _ = game.divide(id) }
+  game.move(4, 7)
+  tab = open_game(game)
+  for width in [320, 390, 640, 960, 1200] {
+    tab.resize(width, 800)
+    for place in ["#plot-1", "#plot-7", "#shelved-9", "#shelved-10"] {
+      (plot, mark) = (tab.bounding_box(css(place)), tab.bounding_box(css("{place} .wanted")))
+      expect plot.x <= mark.x and mark.x + mark.width <= plot.x + plot.width
+      expect tab.bounding_boxes(css("{place} :is(.tag, .risk)")).all(it => are_apart(it, mark))
+    }
+
+    expect tab.bounding_box(css("#plot-7 .wanted")).width
+      > tab.bounding_box(css("#plot-1 .wanted")).width
+  }
+}
