@@ -6,6 +6,7 @@ import ../play
 import ../rules/bulb { Bulb }
 import ../rules/garden { Tulip }
 import ../rules/genes { Look, Streak }
+import ../rules/wanted { Buyer }
 import ../words
 import ./naming
 import ./seeds
@@ -36,6 +37,7 @@ fn return_focus() {
 
 pub view Card(id: Int, tulip: Tulip) {
   live look = play.current.known_look(tulip.bulb)
+  live buyers = wanted.buyers(play.current, tulip)
 
   <aside id="card" class="panel tulip-card" tabindex="-1" aria-label="The chosen tulip">
     <button class="ghost icon close" aria-label="Close" on.click={close()}>
@@ -50,6 +52,12 @@ pub view Card(id: Int, tulip: Tulip) {
     </div>
     <Scale bulb={tulip.bulb}/>
     <dl>
+      if not @buyers.is_empty() {
+        <dt>"Wanted"</dt>
+        <dd id="buyers">
+          for buyer in @buyers key buyer.call.year { <p>{terms(buyer, tulip.bulb)}</p> }
+        </dd>
+      }
       <dt>"Health"</dt>
       <dd id="health">{health(tulip.bulb)}</dd>
       <dt>"Outlook"</dt>
@@ -110,6 +118,17 @@ const marks: List<(Int, Text)> = [
 ]
 
 fn percent_of_scale(weight: Int) -> Int { weight * 100 / bulb.greatest_weight }
+
+fn terms(buyer: Buyer, bulb: Bulb) -> Text {
+  offer = "{buyer.call.collector.label} would pay {words.money(buyer.bid)}"
+  if buyer.must_break {
+    "{offer} if it breaks."
+  } else if bulb.is_sick() {
+    "{offer} as it is."
+  } else {
+    "{offer} if it stays clean."
+  }
+}
 
 fn health(bulb: Bulb) -> Text {
   if bulb.is_sick() {

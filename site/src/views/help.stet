@@ -10,6 +10,7 @@ import ../rules/genes { Color, Form, Ground, Look, Streak }
 import ../rules/market
 import ../rules/nursery
 import ../words
+import ./marks
 
 const commonest = Look { color: :scarlet, ground: :yellow, form: :cup }
 
@@ -43,6 +44,17 @@ pub view Help(on.close) {
         "Deliver a flower that fits from its card, for {collectors.broken_rate} times its market price, or {collectors.plain_rate} times if it's "
         "plain. If you lift the bulbs in the due year without delivering, you forfeit "
         "{words.money(commissions.full_forfeit)}, or your whole purse if that's less. The ledger keeps them all."
+      </dd>
+      <dt>"Marks"</dt>
+      <dd id="about-marks">
+        "In spring, "
+        <marks.Star mark={:wanted}/>
+        " is on a flower that you can deliver. In autumn it's on a bulb that will fit a commission you "
+        "hold, if its health stays as it is. "
+        <marks.Star mark={:wanted_if_broken}/>
+        " is on a clean bulb that would fit one once it sickened, so plant it beside the sick. The "
+        "bulb's card says who would pay what. There's no mark on a bulb that's too light to flower next "
+        "spring, or for a flower or a streak that you haven't yet seen in its variety."
       </dd>
       <dt>"Prices"</dt>
       <dd>

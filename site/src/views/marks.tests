@@ -1,4 +1,4 @@
-// Autumn's marks, in the beds, on the shelf and on the pedlar's lots.
+// Autumn's marks, in the beds, on the shelf and on the pedlar's lots, and what a card says of them.
 import json
 import test_tabs { BrowserTab, css }
 import ../helpers { accepting, luck_for, open_game, text_of, turn_season, with_purse }
@@ -25,10 +25,32 @@ fn bed_marks(tab: BrowserTab) -> List<Text> {
     .flat_map(plot => tab.texts(css("#plot-{plot} .wanted")).map(mark => "{plot + 1} {mark}"))
 }
 
+fn buyers_at(tab: BrowserTab, place: Str) -> List<Text> {
+  tab.click(css(place))
+  tab.texts(css("#buyers p"))
+}
+
 test "lifting marks the bulbs that fit as they are, and those that would if they broke" {
   tab = open_game(holding(flamed_crimson))
+  expect buyers_at(tab, "#plot-5") == []
   turn_season(tab)
   expect bed_marks(tab) == gouda_marks
+  for place in ["#plot-0", "#plot-1"] {
+    expect buyers_at(tab, place) == ["Merchant Trip would pay ƒ1,476 as it is."]
+  }
+
+  expect buyers_at(tab, "#plot-5") == ["Merchant Trip would pay ƒ1,476 if it breaks."]
+  expect buyers_at(tab, "#plot-2") == []
+}
+
+test "a card gives today's price, and looking at it changes nothing" {
+  var game = holding(flamed_crimson)
+  _ = game.sell(0)
+  game.lift()
+  tab = open_game(game)
+  expect buyers_at(tab, "#plot-1") == ["Merchant Trip would pay ƒ984 as it is."]
+  expect buyers_at(tab, "#plot-5") == ["Merchant Trip would pay ƒ984 if it breaks."]
+  expect tab.stored(:unsent, "game") == json.encode(game) and tab.is_disabled("Undo")
 }
 
 test "a daughter is marked only if she's heavy enough to flower" {
@@ -46,7 +68,9 @@ test "a plain bulb is wanted though it was left to seed, and whatever its plot's
   tab = open_game(game)
   turn_season(tab)
   expect bed_marks(tab) == ["12 wanted"]
-  for plot in [11, 7] { tab.click(css("#plot-{plot}")) }
+  expect buyers_at(tab, "#plot-11")
+    == ["{text_of(tab, ".held b")} would pay ƒ120 if it stays clean."]
+  tab.click(css("#plot-7"))
   expect bed_marks(tab) == ["8 wanted"] and text_of(tab, "#plot-7 .risk") == "85% risk"
 }
 
@@ -68,8 +92,12 @@ fn holding_both() -> Game {
   lifted(accepting(luck, [1623, 1624], until: 1624))
 }
 
-test "a bulb that earns both marks shows only that it's wanted" {
-  expect text_of(open_game(holding_both()), "#plot-5 .wanted") == "wanted"
+test "a bulb that earns both marks shows only that it's wanted, and its card names both collectors" {
+  tab = open_game(holding_both())
+  names = tab.texts(css(".held b"))
+  expect text_of(tab, "#plot-5 .wanted") == "wanted"
+  expect buyers_at(tab, "#plot-5")
+    == ["{names[0]} would pay ƒ176 if it stays clean.", "{names[1]} would pay ƒ1,476 if it breaks."]
 }
 
 // In 1623 this luck brings a wish for a marbled rose, and a pedlar who has one.
@@ -83,6 +111,7 @@ test "a wanted lot hands its mark to the bulb on the shelf" {
     == "Marbled rose on white, cupped petals Sick, 150 azen wanted Buy ƒ201"
   tab.click("Buy ƒ201")
   expect text_of(tab, ".shelf .wanted") == "wanted" and tab.count(css(".lot .wanted")) == 0
+  expect buyers_at(tab, "#shelved-9") == ["Madam Olycan would pay ƒ504 as it is."]
   tab.click("Undo")
   expect text_of(tab, ".lot .wanted") == "wanted"
 }
@@ -129,6 +158,15 @@ test "a clean lot isn't marked for the streak that it's hiding" {
 
   tab = open_game(lifted(accepting(luck, [1623], until: 1623)))
   expect tab.count(css(".lot")) == 3 and tab.count(css(".lot .wanted")) == 0
+}
+
+test "the help shows both marks, and says which bulbs have none" {
+  tab = test_tabs.open_tab("/")
+  tab.click("How to play")
+  expect tab.texts(css("#about-marks .wanted")) == ["wanted", "wanted if broken"]
+  for rule in ["plant it beside the sick", "too light to flower", "haven't yet seen"] {
+    expect tab.has_text(css("#about-marks"), rule)
+  }
 }
 
 fn are_apart(a: test_tabs.BoundingBox, b: test_tabs.BoundingBox) -> Bool {
