@@ -13,6 +13,7 @@ import ../rules/wanted
 import ../words
 import ./card
 import ./carrying
+import ./commissions
 import ./marks
 
 pub view Scene() {
@@ -24,6 +25,7 @@ pub view Scene() {
         if play.is_spring { "Lift the bulbs" } else { "Wait for spring" }
         <Icon name={icons.arrow_right}/>
       </button>
+      <commissions.CallerNotice/>
     </header>
     <div class="grounds">
       for bed in Bed.all { <BedRow bed={bed}/> }

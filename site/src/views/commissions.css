@@ -13,3 +13,9 @@ small { color: var(--faded-ink); font-size: 0.8rem; font-style: italic; line-hei
 .offer { padding-block: 0.25rem; border-radius: var(--radius); outline: 1px dashed #a98a45; background: var(--muted) }
 .answer { grid-column: 2; display: flex; gap: 0.4rem; align-items: center; justify-content: space-between }
 .answer button { flex: none }
+
+/* It lies over the skyline, so the beds stay put when it comes and goes. */
+#caller-notice { position: absolute; bottom: -0.5rem; left: 0.6rem; background: var(--gold); box-shadow: 0 1px 3px #0007; color: var(--ink); font-weight: 700 }
+@media (width >= 960px) {
+  #caller-notice { display: none }
+}

@@ -1,4 +1,5 @@
 // This year's caller, and the commissions that the gardener holds.
+import icons { Icon }
 import ../paint/tulip as tulip_paint
 import ../play
 import ../rules/collectors { Call }
@@ -24,6 +25,24 @@ pub view Board() {
         if @offer is some(call) { <Offer call={call}/> }
       </ul>
     </section>
+  }
+}
+
+// On a narrow screen the board is far below the beds, so this goes above them.
+pub view CallerNotice() {
+  if @offer is not none {
+    <button
+      id="caller-notice"
+      class="small"
+      on.click={
+        // A tulip's card would lie over the offer.
+        play.choose(none)
+        Window.scroll_to("commissions")
+        Window.focus("commissions")
+      }
+    >
+      "A collector is calling"<Icon name={icons.arrow_down}/>
+    </button>
   }
 }
 

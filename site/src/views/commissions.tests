@@ -156,3 +156,45 @@ test "three commissions and a caller fit a phone, and so does the question befor
   turn_season(tab)
   expect tab.is_visible("Lift and forfeit") and not tab.overflows_horizontally(css("dialog"))
 }
+
+const notice = "A collector is calling"
+
+fn is_on_phone_screen(tab: test_tabs.BrowserTab, target: Str) -> Bool {
+  box = tab.bounding_box(target)
+  box.y >= 0.0 and box.y + box.height <= 800.0
+}
+
+test "a phone's first screen tells of a caller, and one tap brings Accept into view" {
+  set_time_limit(120s)
+  (years, year) = each((List<Int>(), 1624), ([1623, 1624, 1625], 1626))
+  tab = open_game(accepting(1, years, until: year))
+  tab.resize(390, 800)
+  if each(false, true) {
+    turn_season(tab)
+    tab.click(css("#plot-4"))
+  }
+
+  (box, beds) = (tab.bounding_box(notice), tab.bounding_box(css(".bed:first-child")))
+  expect is_on_phone_screen(tab, notice) and box.y + box.height <= beds.y
+  expect not is_on_phone_screen(tab, "Accept")
+  tab.click(notice)
+  expect is_on_phone_screen(tab, "Accept") and tab.count(css("#card")) == 0
+  expect tab.is_focused(css("#commissions"))
+}
+
+test "a caller is told of only while they wait, and only where the board is below the beds" {
+  set_time_limit(120s)
+  tab = open_game(accepting(1, [], until: 1636))
+  tab.resize(1280, 800)
+  expect not tab.is_visible(notice)
+  tab.resize(390, 800)
+  tab.click("Accept")
+  expect not tab.is_visible(notice)
+  tab.click("Undo")
+  for _ in 0..2 {
+    expect tab.is_visible(notice)
+    turn_season(tab)
+  }
+
+  expect text_of(tab, ".sky h2") == "Spring 1637" and not tab.is_visible(notice)
+}
