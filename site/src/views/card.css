@@ -4,13 +4,14 @@
   gap: 0.6rem;
   padding: 1rem 1.2rem 0;
   overflow: auto;
+  container-type: scroll-state;
   outline: 1px solid var(--rule);
   outline-offset: -6px;
 }
 .close { position: absolute; top: 0.5rem; right: 0.5rem; z-index: 1 }
 
-/* The portrait gives way to the commissions above the card. */
-.portrait { position: relative; height: clamp(6rem, 100vh - 31rem - var(--commission-rows) * 3.3rem, 22rem) }
+/* The portrait gives way to the commissions above the card, and to the buyers on it. */
+.portrait { position: relative; height: clamp(6rem, 100vh - 31rem - var(--commission-rows) * 3.3rem - var(--buyer-rows) * 2.7rem, 22rem) }
 .portrait :global(.plant) { width: 100%; height: 100% }
 .portrait :global(.bulb) { position: absolute; right: 0; bottom: 0; width: 27% }
 
@@ -39,8 +40,30 @@ dt { color: var(--faded-ink); font-variant: small-caps }
   background: var(--paper);
   box-shadow: inset 0 -1px var(--rule);
 }
+
+/* This shows only while the buttons cover some of the card's lines. */
+.more {
+  position: absolute;
+  top: -0.6rem;
+  right: 0;
+  display: flex;
+  gap: 0.2em;
+  align-items: center;
+  padding-inline: 0.6em;
+  border-radius: 1em;
+  background: var(--ink);
+  color: var(--paper);
+  font-size: 0.8rem;
+  line-height: 1.2rem;
+  visibility: hidden;
+}
+@container scroll-state(scrollable: bottom) {
+  .more { visibility: visible }
+}
+
 @media (height < 560px) {
   .choices { position: static }
+  .more { display: none }
 }
 .choices p { width: 100%; text-align: center }
 #light-daughter { color: var(--madder) }
@@ -48,21 +71,17 @@ dt { color: var(--faded-ink); font-variant: small-caps }
 .choices button { flex: 1 1 auto }
 .choices .delivery { width: 100%; padding-inline: 0.4rem; white-space: normal }
 
-/* On a narrow screen the card lies over the foot of the page, and leaves the beds in reach. */
-@media (width < 960px) {
-  .tulip-card {
-    position: fixed;
-    inset: auto 0 0;
-    z-index: 2;
-    grid-template-columns: 5.5rem minmax(0, 1fr);
-    gap: 0.25rem 0.6rem;
-    max-height: 50dvh;
-    padding: 0.7rem 0.8rem 0;
-    box-shadow: 0 -4px 18px #0005;
-  }
+/* Where room is short, the portrait goes beside the name. */
+@media (width < 960px), (height < 700px) {
+  .tulip-card { grid-template-columns: 5.5rem minmax(0, 1fr); gap: 0.25rem 0.6rem; padding: 0.7rem 0.8rem 0 }
   .portrait { grid-row: span 2; height: 6.2rem }
   .portrait :global(.bulb) { display: none }
   .heading { padding-right: 2rem; text-align: start }
   dl, .choices { grid-column: 1 / -1; font-size: 0.88rem }
   .choices { padding-bottom: 0.45rem }
+}
+
+/* On a narrow screen the card lies over the foot of the page, and leaves the beds in reach. */
+@media (width < 960px) {
+  .tulip-card { position: fixed; inset: auto 0 0; z-index: 2; max-height: 50dvh; box-shadow: 0 -4px 18px #0005 }
 }

@@ -198,3 +198,35 @@ test "a caller is told of only while they wait, and only where the board is belo
 
   expect text_of(tab, ".sky h2") == "Spring 1637" and not tab.is_visible(notice)
 }
+
+fn is_last_line_clear(tab: test_tabs.BrowserTab) -> Bool {
+  line = tab.bounding_box(css("#promise"))
+  line.y + line.height <= tab.bounding_box(css(".choices")).y
+}
+
+test "in a short window, a clean tulip's last lines can be read below four collectors" {
+  set_time_limit(120s)
+  tab = open_game(accepting(1, [1623, 1624, 1625], until: 1626))
+  tab.resize(1366, 650)
+  if each(false, true) { turn_season(tab) }
+  tab.click(css("#plot-4"))
+  buttons = tab.bounding_box(css(".choices"))
+  expect tab.count(css("#commissions li")) == 4 and buttons.y + buttons.height <= 650.0
+  expect is_last_line_clear(tab) and not tab.is_visible(css(".more"))
+}
+
+test "a card whose buttons cover its last lines says so, until they're scrolled to" {
+  set_time_limit(120s)
+  luck = luck_for([(1623, :plain(:crimson, :cup)), (1624, :broken_color(:flamed, :crimson))])
+  tab = open_game(accepting(luck, [1623, 1624, 1625], until: 1626))
+  (width, height) = each((1366, 650), (1280, 720), (320, 640))
+  tab.resize(width, height)
+  turn_season(tab)
+  tab.click(css("#plot-5"))
+  expect tab.count(css("#buyers p")) >= 2 and not is_last_line_clear(tab)
+  expect text_of(tab, ".more") == "Scroll for more"
+  expect tab.bounding_box(css(".more")).y < F64(height - 20)
+  tab.scroll_by(css("#card"), 0.0, 400.0)
+  wait(1s)
+  expect is_last_line_clear(tab) and not tab.is_visible(css(".more"))
+}
