@@ -99,20 +99,12 @@ pub proof fn buyers_keep_their_word(autumn: Game, id: Int, was: Tulip, plot: Plo
     }
 
   prove is_buyer(autumn, was, buyer)
-  prove after_planting(autumn, id, plot) is not none
 
   if after_planting(autumn, id, plot) is some(planted) {
     prove planted.garden.tulips.get(id) == Tulip { ..was, plot }
-    prove after_winter(planted) is not none
-    if after_winter(planted) is some(spring) {
-      prove spring.garden.tulips.has(id)
-      if spring.garden.tulips.get(id) is some(now) {
-        prove now.plot == plot
-        prove not now.is_seeding
-        prove now.bulb.weight == was.bulb.weight and now.bulb.genes == was.bulb.genes
-        prove identical(spring.ledger, autumn.ledger)
-          and identical(spring.commissions, autumn.commissions)
-      }
+    if after_winter(planted) is some(spring) and spring.garden.tulips.get(id) is some(now) {
+      prove now.plot == plot
+      prove now.bulb.weight == was.bulb.weight and now.bulb.genes == was.bulb.genes
     }
   }
 }

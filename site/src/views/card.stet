@@ -39,7 +39,13 @@ pub view Card(id: Int, tulip: Tulip) {
   live look = play.current.known_look(tulip.bulb)
   live buyers = wanted.buyers(play.current, tulip)
 
-  <aside id="card" class="panel tulip-card" tabindex="-1" aria-label="The chosen tulip" style.--buyer-rows={@buyers.size}>
+  <aside
+    id="card"
+    class="panel tulip-card"
+    tabindex="-1"
+    aria-label="The chosen tulip"
+    style.--buyer-rows={@buyers.size}
+  >
     <button class="ghost icon close" aria-label="Close" on.click={close()}>
       <Icon name={icons.x}/>
     </button>
