@@ -31,3 +31,30 @@ All of it was in Chromium, on the built page, and found nothing wrong.
 - A save of 1840 with over 2,300 blooms, where lifting and opening the catalog each took under half a second.
 
 No other browser was tried, so neither was a card without its "Scroll for more" sign.
+
+## January 2027, a second look, at 41fe5e2
+
+No new bug was found. The program hasn't changed since the review above, so its bug and its questions are still open.
+
+### For the owner to decide
+
+Each of these was seen in the built page.
+
+- **Should Undo outlast a reload?** README.md says that it "reaches back to the start of the season", with no exception. Accept the first caller, sell a Gouda and reload: it's still spring 1623, but Undo is disabled. So a commission that was accepted by mistake can no longer be handed back. A move in another tab also ends Undo, which the tests ask for.
+- **Should the shelf's warning say when a bulb will die there?** In autumn 1623, divide the broken Gouda of 250 azen, and wait for spring with the daughter of 100 on the shelf. The warning says only that it "won't flower, and loses 30 azen as it dries". Its sickness takes 95 more, so it withers at the next lifting, before it can be planted. Its card does foretell that.
+- **Do two blemishes on a phone matter?** At 390 wide, the reckoning of 1637 breaks titles within a word, as in "Generae / l Gouda". At 320 wide, with ƒ5,128 in the purse, the Ledger tab is cut off partway through its name. Both may depend on the font.
+
+### What else was tried
+
+All of it was in Chromium, on the built page, and found nothing wrong.
+
+- Six random games from 1623 to 1641, with a separate model of what the page says. It checked the outlook, price and "If broken" lines of 2,930 cards, each bulb's growth and risk, the news of breaks, losses and seedlings, 900 plates with their blooms, and the ledger's prices.
+- The odds in those games. Of 452 bulbs at risk, 239 sickened, where the plots' percentages foretold 233. None of 441 at no risk did. Seeds took 256 of 516 traits from the mother, and 23 of 90 came a shade deeper.
+- Changing the unseen streaks, seedlings and seeds in 27 saves. The HTML of the garden, the cards and the catalog stayed the same.
+- Killing the browser just after starting a new garden, just after an Undo, and twice in a row with two tabs reopened. Blocked storage (the page says so), and storage cleared in play.
+- A tab that was frozen, or left and reached by Back, while another played on. A new garden in one tab with a plate open in another. A season that turns during a drag.
+- Dragging by touch, with a swipe, a cancelled touch and a second finger. Double presses on Accept, Lease, Buy, Compost, an empty plot and the shelf's warning. Accepting, sowing, naming and dividing by keyboard, and holding Enter on "Lift the bulbs".
+- Undoing 150 moves, composting every bulb to get the pedlar's gift twice (refused until next autumn), and names with control characters or half an emoji.
+- A crowded garden with three commissions in 18 windows from 320 by 568 to 1920 by 1080, including tablets and phones on their sides. Every plot and card button could be scrolled into reach. Dark mode and forced colors were readable.
+
+No other browser, real phone or screen reader was tried.
