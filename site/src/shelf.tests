@@ -1,0 +1,65 @@
+// The warning about bulbs that are left on the shelf.
+import test_tabs { BrowserTab, css, open_tab, wait }
+import ./helpers { text_of, turn_season }
+
+with test_tabs
+
+const sickness_sentence = "A sick bulb loses more than 30"
+
+fn shelve(tab: BrowserTab, plot: Int) {
+  tab.click(css("#plot-{plot}"))
+  tab.click("Shelve")
+}
+
+// The bulbs that the open warning says will wither.
+fn named_bulbs(tab: BrowserTab) -> List<Text> {
+  (listing, _) = text_of(tab, "dialog p").cut_text("A bulb that isn't planted")
+  named = listing.split_text("•").list()[1..].map(it => Text(it.trim()))
+  expect tab.has_text(css("dialog"), "will wither") == not named.is_empty()
+  named
+}
+
+fn go_on_and_lift(tab: BrowserTab) {
+  tab.click("Go on to spring")
+  wait(1s)
+  turn_season(tab)
+}
+
+test "the daughter of the broken Gouda isn't left to wither unannounced" {
+  tab = open_tab("/")
+  turn_season(tab)
+  tab.click(css("#plot-1"))
+  tab.click("Divide into 150 and 100")
+  tab.click("Wait for spring")
+  expect named_bulbs(tab) == ["Gouda of 100 azen, sick"]
+  go_on_and_lift(tab)
+  expect tab.count(css(".shelf .plot")) == 0
+}
+
+test "the warning names just the bulbs that will wither, and says that the sick lose more" {
+  tab = open_tab("/")
+  turn_season(tab)
+  for plot in [0, 1, 6, 9] { shelve(tab, plot) }
+  tab.click("Wait for spring")
+  expect named_bulbs(tab) == ["Gouda of 125 azen, sick", "Brabanson of 135 azen, sick"]
+  expect tab.has_text(css("dialog"), sickness_sentence)
+  go_on_and_lift(tab)
+  expect tab.texts(css(".shelf .name")) == ["Gouda", "Liefkens"]
+  expect tab.texts(css(".shelf b")) == ["125 az", "135 az"]
+}
+
+test "a clean bulb is named only in its last autumn on the shelf" {
+  tab = open_tab("/")
+  turn_season(tab)
+  tab.click(css("#plot-10"))
+  tab.click("Divide into 123 and 82")
+  for weight in [82, 52, 22] {
+    expect text_of(tab, ".shelf b") == "{weight} az"
+    tab.click("Wait for spring")
+    expect named_bulbs(tab) == if weight == 22 { ["Catelijn of 22 azen"] } else { [] }
+    expect not tab.has_text(css("dialog"), sickness_sentence)
+    go_on_and_lift(tab)
+  }
+
+  expect text_of(tab, ".sky h2") == "Autumn 1626" and tab.count(css(".shelf .plot")) == 0
+}
