@@ -1,6 +1,7 @@
 // What the page tests share.
 import json
 import test_tabs { BrowserTab, css, open_tab, wait }
+import ./rules/bulb { Bulb }
 import ./rules/collectors { Wish }
 import ./rules/game { Game, call_in }
 import ./rules/genes { Look }
@@ -48,5 +49,14 @@ pub fn with_purse(game: Game, purse: Int) -> Game {
   var saved = json.parse(json.encode(game)).tree()
   _ = saved.put("ledger", json.parse(json.encode(ledger)).tree())
   _ = saved.put("spent", json.parse("{60 + ledger.takings() - purse}").tree())
+  json.decode<Game>(json.encode(saved))
+}
+
+// The game with these bulbs added to its shelf.
+pub fn with_shelved(game: Game, bulbs: [Bulb]) -> Game {
+  var garden = copy game.garden
+  for bulb in bulbs { _ = garden.shelve(bulb) }
+  var saved = json.parse(json.encode(game)).tree()
+  _ = saved.put("garden", json.parse(json.encode(garden)).tree())
   json.decode<Game>(json.encode(saved))
 }

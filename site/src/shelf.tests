@@ -1,6 +1,8 @@
 // The warning about bulbs that are left on the shelf.
 import test_tabs { BrowserTab, css, open_tab, wait }
-import ./helpers { text_of, turn_season }
+import ./helpers { open_game, text_of, turn_season, with_shelved }
+import ./rules/bulb { Bulb, Health, Weight }
+import ./rules/game { Game, from_save }
 
 with test_tabs
 
@@ -62,4 +64,45 @@ test "a clean bulb is named only in its last autumn on the shelf" {
   }
 
   expect text_of(tab, ".sky h2") == "Autumn 1626" and tab.count(css(".shelf .plot")) == 0
+}
+
+// The first autumn, with these on the shelf. Each is a daughter of the bulb that has the given id.
+fn autumn_with(daughters: [(Int, Weight, Health)]) -> Game {
+  var game = Game(1)
+  game.lift()
+  with_shelved(game, daughters.map(((id, weight, health)) => {
+    mother = game.garden.tulips[id].bulb
+    Bulb(mother.variety, mother.genes, weight, health: health)
+  }))
+}
+
+type Few = Int where 0 <= it <= 5
+data Stock { mother: Few, weight: Weight, years_sick: Few? }
+type Stocks = List<Stock> where 1 <= it.size <= 8
+
+test "whatever is on the shelf, the warning tells just what the lifting then does" (
+  stocks: Stocks,
+) {
+  set_time_limit(120s)
+  autumn = autumn_with(stocks.map(it => {
+    health: Health = if it.years_sick is some(years) { :sick(years) } else { :clean }
+    (it.mother, it.weight, health)
+  }))
+
+  tab = open_game(autumn)
+  tab.click("Wait for spring")
+  (named, blames_sickness) = (named_bulbs(tab), tab.has_text(css("dialog"), sickness_sentence))
+  go_on_and_lift(tab)
+
+  left = (from_save(tab.stored(:unsent, "game") else "") else panic("nothing was saved")).garden
+  shelf = autumn.garden.shelf()
+  withered = shelf.filter((id, _) => not left.tulips.has(id)).map((_, tulip) => tulip.bulb)
+  expect named.size == withered.size
+  for at, bulb in withered {
+    expect named[at].starts_with("{autumn.varieties[bulb.variety].name} of {bulb.weight} azen")
+  }
+
+  expect blames_sickness == shelf.any(
+    (id, was) => left.tulips.get(id) is some(now) and was.bulb.weight - now.bulb.weight > 30
+  )
 }
