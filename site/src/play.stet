@@ -5,7 +5,6 @@ import extra/undo
 import widgets/dialog
 import widgets/toasts
 import ./rules/beds { Plot }
-import ./rules/bulb
 import ./rules/choices
 import ./rules/collectors { Call }
 import ./rules/game { Game }
@@ -132,7 +131,7 @@ fn is_done_planting() -> Bool {
   if waiting == 0 { return true }
   await dialog.confirm(
     "Leave {waiting.with_noun("bulb", "bulbs")} on the shelf?",
-    detail: "A bulb that isn't planted won't flower, and loses {bulb.drying_loss} azen as it dries.",
+    detail: words.shelf_warning(@current),
     accept: "Go on to spring",
     decline: "Go back",
   )

@@ -3,6 +3,7 @@ import test_tabs { BrowserTab, css, open_tab, wait }
 import ./helpers { open_game, text_of, turn_season, with_shelved }
 import ./rules/bulb { Bulb, Health, Weight }
 import ./rules/game { Game, from_save }
+import ./rules/varieties { Name }
 
 with test_tabs
 
@@ -74,6 +75,47 @@ fn autumn_with(daughters: [(Int, Weight, Health)]) -> Game {
     mother = game.garden.tulips[id].bulb
     Bulb(mother.variety, mother.genes, weight, health: health)
   }))
+}
+
+fn warning_for(daughters: [(Int, Weight, Health)]) -> BrowserTab {
+  tab = open_game(autumn_with(daughters))
+  tab.click("Wait for spring")
+  tab
+}
+
+test "a clean bulb of 49 is named, and one of 50 isn't" {
+  expect named_bulbs(warning_for([(2, 50, :clean), (2, 49, :clean)])) == ["Liefkens of 49 azen"]
+}
+
+test "a doomed bulb is told from a twin that has been sick for less long" {
+  tab = warning_for([(0, 125, :sick(0)), (0, 125, :clean), (0, 125, :sick(2))])
+  expect named_bulbs(tab) == ["Gouda of 125 azen, sick (no. 3 on the shelf)"]
+  expect tab.texts(css(".shelf .tag")) == ["Gouda 125 az sick", "Gouda 125 az", "Gouda 125 az sick"]
+}
+
+// No Liefkens has flowered broken, so its rank would give away its streak.
+test "the warning doesn't give away a hidden streak" {
+  expect named_bulbs(warning_for([(2, 60, :sick(0))])) == ["Liefkens of 60 azen, sick"]
+}
+
+test "with twenty doomed bulbs, a small phone still shows the question and both buttons" {
+  set_time_limit(120s)
+  var game = autumn_with(List.filled_by(20, at => (at % 2 * 2, Weight(20 + at), Health.clean)))
+  game.rename(1, Name("W".repeat(varieties.longest_name)))
+  tab = open_game(game)
+  tab.resize(320, 568)
+  for (button, season) in [("Go back", "Autumn 1623"), ("Go on to spring", "Spring 1624")] {
+    tab.click("Wait for spring")
+    expect named_bulbs(tab).size == 20 and not tab.overflows_horizontally(css("dialog, dialog p"))
+    frame = tab.bounding_box(css("dialog"))
+    expect 0.0 <= frame.y and frame.y + frame.height <= 568.0
+    for box in tab.bounding_boxes(css("dialog :is(h2, button)")) {
+      expect frame.y <= box.y and box.y + box.height <= frame.y + frame.height
+    }
+
+    tab.click(button)
+    expect text_of(tab, ".sky h2") == season
+  }
 }
 
 type Few = Int where 0 <= it <= 5

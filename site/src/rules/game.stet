@@ -98,6 +98,10 @@ pub type Game {
     garden.has_all_of(@garden, old @garden)
   }
   claim every pub method except [divide, lift] { garden.keeps_weights(@garden, old @garden) }
+  // The shelf stays as it was left in autumn, until the bulbs are lifted.
+  claim every pub method except [lift] {
+    if @season == :spring { garden.has_same_shelf(@garden, old @garden) }
+  }
   // Only turning the season passes time, and only sowing and lifting touch the trays.
   claim every pub method except [lift, wait_for_spring] {
     @year == old @year and @season == old @season

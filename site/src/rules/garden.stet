@@ -82,6 +82,19 @@ pub spec fn has_all_of(garden: Garden, other: Garden) -> Bool {
   every id, _ in other.tulips { garden.tulips.has(id) }
 }
 
+// No bulb has come to the shelf, left it or changed there.
+pub spec fn has_same_shelf(later: Garden, earlier: Garden) -> Bool {
+  every id: Int {
+    if later.has_on_shelf(id) or earlier.has_on_shelf(id) {
+      later.tulips.get(id) == earlier.tulips.get(id)
+    }
+  }
+}
+
+pub spec fn Garden.has_on_shelf(self, id: Int) -> Bool {
+  @tulips.get(id) is some(tulip) and tulip.plot is none
+}
+
 // No tulip but these has come, gone or changed.
 pub spec fn differs_only_in(later: Garden, earlier: Garden, ids: [Int]) -> Bool {
   every id: Int {
