@@ -23,6 +23,12 @@ pub fn turn_season(tab: BrowserTab) {
   wait(1s)
 }
 
+pub fn start_new_garden(tab: BrowserTab) {
+  tab.click("How to play")
+  tab.click("Start a new garden")
+  tab.click("Dig it all up")
+}
+
 // The first luck that brings these wishes in these years.
 pub fn luck_for(wishes: [(Int, Wish)]) -> Int {
   var luck = 0

@@ -1,6 +1,6 @@
 import json
 import test_tabs { css, open_tab, wait }
-import ./helpers { open_game, text_of, turn_season }
+import ./helpers { open_game, start_new_garden, text_of, turn_season }
 import ./rules/game { Game }
 import ./rules/journal { Season }
 
@@ -53,12 +53,6 @@ test "two tabs that answer the same warning turn one season between them" {
   for tab in [first, second] { tab.click("Go on to spring") }
   wait(1s)
   expect text_of(first, ".sky h2") == "Spring 1624"
-}
-
-fn start_new_garden(tab: test_tabs.BrowserTab) {
-  tab.click("How to play")
-  tab.click("Start a new garden")
-  tab.click("Dig it all up")
 }
 
 test "each new garden has luck of its own" {
