@@ -1,6 +1,8 @@
 // The garden that the page opens by itself, when it has no save that it can read.
-import test_tabs { BrowserTab, css, open_tab }
-import ./helpers { start_new_garden, text_of }
+import json
+import test_tabs { BrowserTab, css, open_blank_tab, open_tab }
+import ./helpers { start_new_garden, text_of, turn_season }
+import ./rules/game { Game }
 
 with test_tabs
 
@@ -35,4 +37,43 @@ test "after a refused save, a reload keeps the caller and the notice, and a move
   tab.click("Sell for ƒ492")
   expect caller(tab) == first and tab.count(css("#refused")) == 0
   expect tab.stored(:unsent, "game.unread") == "damaged"
+}
+
+type OlderSave = absent | sound | damaged
+type Step = reload | new_tab | turn_season | start_over | damage_save | remove_save
+type Steps = List<Step> where it.size <= 5
+
+// All that a tab shows of its garden, with any notice of a refused save.
+fn garden_in(tab: BrowserTab) -> Text { text_of(tab, "main") }
+
+test "however the browser's storage got as it is, opening the page changes no garden" (
+  older: OlderSave,
+  steps: Steps,
+) {
+  set_time_limit(120s)
+  var tab = open_blank_tab()
+  if older == :sound { tab.store(:local, "game", json.encode(Game(1))) }
+  if older == :damaged { tab.store(:local, "game", "damaged") }
+  tab.visit("/")
+  var tabs: List<BrowserTab> = [tab]
+  for step in steps + [:new_tab, :reload] {
+    (seen, saved) = (garden_in(tab), tab.stored(:unsent, "game"))
+    match step {
+      :reload => tab.reload()
+      :new_tab => {
+        tab = open_tab("/")
+        tabs.push(tab)
+      }
+      :turn_season => turn_season(tab)
+      :start_over => start_new_garden(tab)
+      :damage_save => tab.store(:unsent, "game", "damaged")
+      :remove_save => tab.store(:unsent, "game", none)
+    }
+
+    if step is :reload | :new_tab {
+      expect garden_in(tab) == seen and tab.stored(:unsent, "game") == saved
+    }
+
+    for other in tabs { expect garden_in(other) == garden_in(tab) }
+  }
 }
