@@ -1,6 +1,7 @@
 #!/usr/bin/env node
-// Plays some years in Chromium, kills it, and checks that the game is all there when it's opened
-// again. A page test can't kill its browser, so this drives one through its debugging port.
+// Kills Chromium before the first move, and again after some years of play, and checks that the game
+// is all there when it's opened again. A page test can't kill its browser, so this drives one through
+// its debugging port.
 import { spawn } from "node:child_process"
 import fs from "node:fs"
 import http from "node:http"
@@ -68,22 +69,29 @@ async function openGame() {
 
 const season = `document.querySelector(".sky h2")?.textContent`
 const turnSeason = `document.querySelector(".sky .primary")?.click()`
+const caller = `document.querySelector(".offer .terms")?.textContent`
+
+let run = await openGame()
+
+async function crashAndExpectSame(question) {
+  const left = await eventually(() => run(question))
+  await sleep(3000)
+  killBrowser()
+  await sleep(1000)
+
+  run = await openGame()
+  if (!(await eventually(async () => (await run(question)) === left))) {
+    throw new Error(`the game was left at ${left}, and came back at ${await run(question)}`)
+  }
+}
+
+await crashAndExpectSame(caller)
 
 // Chromium writes the first save to disk within seconds, and puts off those that follow.
-let run = await openGame()
 while (!/163\d/.test(await run(season))) {
   await run(turnSeason)
   await sleep(200)
 }
 
-await sleep(3000)
-const left = await run(season)
-killBrowser()
-await sleep(1000)
-
-run = await openGame()
-if (!(await eventually(async () => (await run(season)) === left))) {
-  throw new Error(`the game was left in ${left}, and came back in ${await run(season)}`)
-}
-
+await crashAndExpectSame(season)
 process.exit(0)

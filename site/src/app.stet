@@ -3,6 +3,7 @@ import icons { Icon }
 import widgets/dialog
 import widgets/tabs
 import widgets/toasts
+import ./opening
 import ./paint/tulip as tulip_paint
 import ./play
 import ./views/album
@@ -21,7 +22,8 @@ import ./words
 claim before play.start_over(_) { dialog.confirm(title: "Start a new garden?") returned true }
 
 // One function writes the save, so its claims hold for every move, for Undo and for starting over.
-claim never uses Storage.set except [play.save]
+// The other is proved to leave the save alone.
+claim never uses Storage.set except [play.save, opening.store_luck]
 
 // Only Undo and starting over put another game in this one's place. All else is a move.
 claim never uses play.save except [play.attempt, play.take_back, play.start_over]

@@ -39,6 +39,77 @@ test "after a refused save, a reload keeps the caller and the notice, and a move
   expect tab.stored(:unsent, "game.unread") == "damaged"
 }
 
+test "a garden that was played or dug up doesn't come back in place of a refused save" {
+  tab = open_tab("/")
+  var callers = Set.of([caller(tab)])
+  for _ in 0..2 {
+    if each(false, true) { start_new_garden(tab) } else { turn_season(tab) }
+    tab.store(:unsent, "game", "damaged")
+    tab.reload()
+    callers.add(caller(tab))
+  }
+
+  expect callers.size == 3
+}
+
+test "a first move that couldn't be saved leaves the first caller for the reload" {
+  tab = open_tab("/")
+  first = caller(tab)
+  tab.set_storage_full(true)
+  turn_season(tab)
+  expect caller(tab) == first and text_of(tab, ".sky h2") == "Autumn 1623"
+  tab.reload()
+  expect caller(tab) == first and text_of(tab, ".sky h2") == "Spring 1623"
+}
+
+test "a first move that changes nothing leaves the caller as it was" {
+  tab = open_tab("/")
+  if each(false, true) { tab.store(:unsent, "game", "damaged") }
+  first = caller(tab)
+  for target in [css("#plot-0"), "Rename", "Name it", "Undo"] {
+    tab.click(target)
+    expect caller(tab) == first
+  }
+
+  tab.reload()
+  expect caller(tab) == first
+}
+
+test "two tabs that draw their luck at the same moment come to show one garden" {
+  (first, second) = (open_tab("/"), open_tab("/"))
+  first.store(:unsent, key, "1")
+  for tab in [first, second] { expect text_of(tab, ".offer b") == "Madam Olycan" }
+}
+
+test "a stored luck that can't be read is replaced, once" {
+  tab = open_tab("/")
+  tab.store(:unsent, key, "damaged", is_heard: false)
+  tab.reload()
+  first = caller(tab)
+  tab.reload()
+  expect caller(tab) == first and tab.count(css("#refused")) == 0
+}
+
+test "an older version's game gives way as soon as a newer save is refused" {
+  tab = open_blank_tab()
+  tab.store(:local, "game", json.encode(Game(1)))
+  tab.visit("/")
+  tab.store(:unsent, "game", "damaged")
+  first = caller(tab)
+  tab.reload()
+  expect caller(tab) == first
+}
+
+test "a move in a tab that's still open rescues a garden whose save has been damaged" {
+  tab = open_tab("/")
+  turn_season(tab)
+  tab.store(:unsent, "game", "damaged")
+  turn_season(tab)
+  tab.reload()
+  expect text_of(tab, ".sky h2") == "Spring 1624"
+    and tab.stored(:unsent, "game.unread") == "damaged"
+}
+
 type OlderSave = absent | sound | damaged
 type Step = reload | new_tab | turn_season | start_over | damage_save | remove_save
 type Steps = List<Step> where it.size <= 5
@@ -66,7 +137,14 @@ test "however the browser's storage got as it is, opening the page changes no ga
       }
       :turn_season => turn_season(tab)
       :start_over => start_new_garden(tab)
-      :damage_save => tab.store(:unsent, "game", "damaged")
+      :damage_save => {
+        tab.store(:unsent, "game", "damaged")
+
+        // A tab that has read the save keeps that garden, so the refusal comes when it's reloaded.
+        if saved is not none and saved != "damaged" {
+          for other in tabs { other.reload() }
+        }
+      }
       :remove_save => tab.store(:unsent, "game", none)
     }
 

@@ -4,6 +4,7 @@ import storage
 import extra/undo
 import widgets/dialog
 import widgets/toasts
+import ./opening
 import ./rules/beds { Plot }
 import ./rules/choices
 import ./rules/collectors { Call }
@@ -13,26 +14,26 @@ import ./rules/refusal { Refusal }
 import ./rules/varieties { Name }
 import ./words
 
-fn fresh_luck() -> Int { Random.below(1_000_000_000) }
-
 // Earlier versions saved in :local, where a crash can undo a minute's play. A game from there is
 // carried on if this version has saved none. It's never written, so it's still there for a
 // rollback.
-var older_save: Text? = if Storage.get(:unsent, "game") is none {
-  Storage.get(:local, "game")
-} else {
-  none
+fn read_older_save() -> Text? {
+  if Storage.get(:unsent, "game") is none { Storage.get(:local, "game") } else { none }
 }
 
+var older_save = read_older_save()
+
+// An open tab has to show the game that a reload would.
+live other_tabs = storage.watch("game", on.outside_change: @older_save = read_older_save())
+
 live older_game: Game? = if @older_save is some(text) { game.from_save(text) } else { none }
-var first_luck = fresh_luck()
 
 // Undo reaches back to the start of the season, and never over another tab's move.
 var history = undo.History<Game>.new()
 
 live saved = storage.slot(
   "game",
-  @older_game else Game(@first_luck),
+  @older_game else Game(opening.luck),
   from_text: game.from_save,
   area: :unsent,
   on.outside_change: catch_up(),
@@ -70,10 +71,15 @@ fn catch_up() {
 
 // Changes the game that the player saw, or says why that can't be done and returns none.
 fn save<R: Owned>(seen: Game, change: pure fn(edit Game) -> R fails Refusal) -> R? {
-  @saved.change((edit it) => choices.carry_out(edit it, seen, change)) catch refusal {
+  outcome = @saved.change((edit it) => choices.carry_out(edit it, seen, change)) catch refusal {
     toasts.show(refusal.message, kind: :warning)
     return none
   }
+
+  // A move that changes nothing leaves a refused save in place, so the garden still needs its luck.
+  is_saved = not @saved.has_failed and not @saved.is_unreadable
+  if is_saved and seen.has_luck(opening.luck) { opening.renew_luck() }
+  outcome
 }
 
 // Makes a move, and keeps the game from before it for Undo.
@@ -205,7 +211,7 @@ pub fn start_over(seen: Game) {
   // Otherwise Undo would replace the new garden with the one that was dug up.
   claim undo.History.clear called
 
-  fresh = Game(fresh_luck())
+  fresh = Game(opening.fresh_luck())
   _ = save(seen, it => it = copy fresh)
   @history.clear()
   choose(none)

@@ -151,6 +151,8 @@ pub spec fn Game.continues(self, earlier: Game) -> Bool {
     and commissions.continues(@commissions, earlier.commissions)
 }
 
+pub fn Game.has_luck(self, luck: Int) -> Bool { @luck == luck }
+
 pub fn Game.purse(self) -> Int {
   claim result >= 0
 
