@@ -1,5 +1,6 @@
 import test_tabs { css, open_tab, wait }
-import ./helpers { text_of, turn_season }
+import ./helpers { open_game, text_of, turn_season, with_purse }
+import ./rules/game { Game }
 
 with test_tabs
 
@@ -78,6 +79,14 @@ test "each page fits a phone, and the card leaves its buttons in sight" {
     tab.click(room)
     expect not tab.overflows_horizontally(css("html"))
   }
+}
+
+test "the narrowest phone shows the Ledger tab whole, beside a full purse" {
+  set_time_limit(120s)
+  tab = open_game(with_purse(Game(1), 5128))
+  tab.resize(320, 568)
+  expect text_of(tab, "#purse") == "ƒ5,128"
+    and not tab.overflows_horizontally(css("[role=tablist]"))
 }
 
 test "a damaged save gives a new garden" {

@@ -4,7 +4,7 @@ import test_tabs { BrowserTab, css, open_tab, wait }
 import ./rules/bulb { Bulb }
 import ./rules/collectors { Wish }
 import ./rules/game { Game, call_in }
-import ./rules/genes { Look }
+import ./rules/genes { Form, Look, Streak }
 
 // The text of the one element that matches.
 pub fn text_of(tab: BrowserTab, selector: Str) -> Text {
@@ -47,11 +47,16 @@ pub fn accepting(luck: Int, years: [Int], until: Int) -> Game {
   }
 }
 
-// The game with another purse. Its money came from selling a pattern that no test grows.
+// The game with another purse. Its money came from selling patterns that no test grows.
 pub fn with_purse(game: Game, purse: Int) -> Game {
   var ledger = copy game.ledger
-  rarity = Look { color: :sable, ground: :yellow, form: :parrot, streak: :flamed }
-  while 60 + ledger.takings() < purse { _ = ledger.sell(1623, 0, 0, rarity) }
+  rarities = Form.all.flat_map(
+    form => Streak.all.map(streak => Look { color: :sable, ground: :white, form, streak })
+  )
+  while 60 + ledger.takings() < purse {
+    _ = ledger.sell(1623, 0, 0, rarities[ledger.sales.size % rarities.size])
+  }
+
   var saved = json.parse(json.encode(game)).tree()
   _ = saved.put("ledger", json.parse(json.encode(ledger)).tree())
   _ = saved.put("spent", json.parse("{60 + ledger.takings() - purse}").tree())

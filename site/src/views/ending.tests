@@ -1,4 +1,4 @@
-import test_tabs { css }
+import test_tabs { BrowserTab, css }
 import ../helpers { open_game, text_of, turn_season }
 import ../rules/game { Game }
 
@@ -54,5 +54,40 @@ test "a new garden replaces the old one only once that's confirmed" {
   tab.click("Start a new garden")
   tab.click("Dig it all up")
   expect text_of(tab, ".sky h2") == "Spring 1623" and text_of(tab, "#purse") == "ƒ60"
+  expect tab.count(css("dialog")) == 0
+}
+
+// The reckoning of a gardener who has only lifted and waited.
+fn reckoning_of(take game: Game) -> BrowserTab {
+  while game.year < 1637 {
+    game.lift()
+    game.wait_for_spring()
+  }
+
+  tab = open_game(game)
+  turn_season(tab)
+  tab
+}
+
+// A title of two words needs a third line only if a word has been split.
+fn has_split_title(tab: BrowserTab) -> Bool {
+  line_height = 22.4
+  tab.bounding_boxes(css(".finest .title")).any(title => title.height > 2.5 * line_height)
+}
+
+fn has_covered_flower(tab: BrowserTab, plates: Str) -> Bool {
+  flowers = tab.bounding_boxes(css("{plates} .flower"))
+  tab.bounding_boxes(css("{plates} .lost")).any(stamp => flowers.any(it => it.overlaps(stamp)))
+}
+
+test "a phone shows the finest flowers clear of their stamps, with whole words and both buttons" {
+  set_time_limit(120s)
+  tab = reckoning_of(Game(1))
+  (width, height) = each((320, 568), (390, 800))
+  tab.resize(width, height)
+  expect tab.texts(css(".finest .title"))
+    == ["Generael Gouda", "Admirael Liefkens", "Admirael Brabanson"]
+  expect not has_split_title(tab) and not has_covered_flower(tab, ".finest")
+  for button in ["Start a new garden", "Keep this one", "Keep gardening"] { tab.click(button) }
   expect tab.count(css("dialog")) == 0
 }
