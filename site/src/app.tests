@@ -1,5 +1,5 @@
 import test_tabs { css, open_tab, wait }
-import ./helpers { open_game, text_of, turn_season, with_purse }
+import ./helpers { open_game, text_of, turn_season, window_widths, with_purse }
 import ./rules/game { Game }
 
 with test_tabs
@@ -87,6 +87,23 @@ test "the narrowest phone shows the Ledger tab whole, beside a full purse" {
   tab.resize(320, 568)
   expect text_of(tab, "#purse") == "ƒ5,128"
     and not tab.overflows_horizontally(css("[role=tablist]"))
+}
+
+test "in any window and with any purse, all of the masthead shows, and no part covers another" {
+  set_time_limit(120s)
+  tab = open_game(with_purse(Game(1), each(0, 888, 5128, 99_999)))
+  for width in window_widths {
+    tab.resize(width, 568)
+    expect not tab.overflows_horizontally(
+      css("html, .masthead :is(h1, [role=tablist], [role=tab], .purse)")
+    )
+    parts = tab.bounding_boxes(css(".masthead :is(h1, [role=tab], .purse, .ghost)"))
+    expect parts.size == 7
+    for at, part in parts {
+      expect 0.0 <= part.x and part.x + part.width <= F64(width)
+      expect not parts[..at].any(other => other.overlaps(part))
+    }
+  }
 }
 
 test "a damaged save gives a new garden" {

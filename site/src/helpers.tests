@@ -6,6 +6,9 @@ import ./rules/collectors { Wish }
 import ./rules/game { Game, call_in }
 import ./rules/genes { Form, Look, Streak }
 
+// Windows from the narrowest phone up, with some on each side of where the styles change.
+pub const window_widths: List<Int> = [320, 340, 360, 390, 430, 480, 560, 639, 640, 700, 959, 960, 1280]
+
 // The text of the one element that matches.
 pub fn text_of(tab: BrowserTab, selector: Str) -> Text {
   [text] = tab.texts(css(selector)) else panic("{selector} doesn't match just one element")

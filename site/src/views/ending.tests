@@ -1,6 +1,7 @@
 import test_tabs { BrowserTab, css }
-import ../helpers { open_game, text_of, turn_season }
+import ../helpers { open_game, text_of, turn_season, window_widths }
 import ../rules/game { Game }
+import ../rules/varieties { Name }
 
 with test_tabs
 
@@ -90,4 +91,41 @@ test "a phone shows the finest flowers clear of their stamps, with whole words a
   expect not has_split_title(tab) and not has_covered_flower(tab, ".finest")
   for button in ["Start a new garden", "Keep this one", "Keep gardening"] { tab.click(button) }
   expect tab.count(css("dialog")) == 0
+}
+
+// A game whose varieties are all called by a word of the widest letter.
+fn with_wide_names(letters: Int) -> Game {
+  var game = Game(1)
+  for variety, last in ["W", "M", "O", "Q", "H"] {
+    game.rename(variety, Name("W".repeat(letters - 1) + last))
+  }
+
+  game
+}
+
+test "in any window, a word as long as the game's longest stays whole, and no stamp covers a flower" {
+  set_time_limit(120s)
+  words = List.filled_by(200, varieties.usual_name).join(" ").split(' ').list().map(it => it.size)
+  tab = reckoning_of(with_wide_names(words.max() else panic("the game has no names")))
+  for width in window_widths {
+    tab.resize(width, 568)
+    expect not has_split_title(tab) and not has_covered_flower(tab, ".finest")
+    expect not tab.overflows_horizontally(css("dialog, .finest .face"))
+  }
+
+  for button in ["Keep gardening", "Catalog"] { tab.click(button) }
+  for width in window_widths {
+    tab.resize(width, 568)
+    expect not has_covered_flower(tab, ".plates")
+  }
+}
+
+test "in any window, the longest name stays on its plate" {
+  set_time_limit(120s)
+  tab = reckoning_of(with_wide_names(varieties.longest_name))
+  for width in window_widths {
+    tab.resize(width, 568)
+    expect not tab.overflows_horizontally(css("dialog, .finest .face"))
+    expect not has_covered_flower(tab, ".finest")
+  }
 }
