@@ -93,10 +93,12 @@ main { max-width: 90rem; margin-inline: auto; padding: 0.8rem 1rem }
 @media (width < 640px) {
   :root { --plot-height: 5.6rem }
   .shed { grid-template-columns: minmax(0, 1fr) }
-  .masthead { display: grid; grid-template-columns: 1fr auto auto; gap: 0 0.3rem; padding: 0.3rem 0.7rem }
-  .masthead h1 { font-size: 1.35rem }
-  .purse { grid-area: 1 / 2 / auto / span 2; white-space: nowrap }
-  .masthead .ghost { justify-self: end }
+  /* The title and the purse have a row of their own, so a full purse takes no room from the tabs. */
+  .masthead { gap: 0; padding: 0.3rem 0.7rem }
+  .masthead::before { content: ""; order: -1; width: 100% }
+  .masthead h1 { order: -2; font-size: 1.35rem }
+  .purse { order: -2; white-space: nowrap }
+  .masthead [role=tablist] { flex: 1 1 0; gap: 0 clamp(0.6rem, 10vw - 1.2rem, 1.25rem); min-width: max-content }
   .masthead .words { position: absolute; clip-path: inset(50%); width: 1px; overflow: hidden }
   .toasts { --toasts-inset: 0.3rem auto auto 0.3rem; width: 15rem }
 }

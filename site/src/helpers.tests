@@ -7,7 +7,7 @@ import ./rules/game { Game, call_in }
 import ./rules/genes { Form, Look, Streak }
 
 // Windows from the narrowest phone up, with some on each side of where the styles change.
-pub const window_widths: List<Int> = [320, 340, 360, 390, 430, 480, 560, 639, 640, 700, 959, 960, 1280]
+pub const window_widths: List<Int> = [320, 340, 360, 390, 430, 559, 560, 639, 640, 700, 959, 960, 1280]
 
 // The text of the one element that matches.
 pub fn text_of(tab: BrowserTab, selector: Str) -> Text {

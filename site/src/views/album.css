@@ -4,12 +4,11 @@
 
 .plate { display: block; padding: 0 }
 
+/* The stamp and the number lie in the top margin, clear of the painting. */
 .face {
   position: relative;
-  display: grid;
-  align-content: start;
   height: 100%;
-  padding: 1.3rem 1.1rem 0.9rem;
+  padding: 2.3rem 1.1rem 0.9rem;
   outline: 1px solid #b79b62;
   outline-offset: -7px;
   background: radial-gradient(#fffaec 55%, #f3e7c8);
@@ -17,6 +16,7 @@
   line-height: 1.25;
   text-align: center;
 }
+.face, .caption, .title, .figures { display: block }
 .number, .lost { position: absolute; top: 0.7rem; color: var(--faded-ink); font-size: 0.85rem; font-style: italic }
 .number { right: 0.95rem }
 .lost { left: 0.8rem; padding: 0 0.4em; border: 1px solid; color: var(--madder); font-style: normal; font-variant: small-caps; rotate: -8deg }

@@ -91,8 +91,10 @@ pub view PlateFace(plate: Plate) {
       hand={tulip_paint.hand_for(@first.bulb, @first.year)}
       stem={1350}
     />
-    <span class="title">{title(plate)}</span>
-    <span class="figures">"{years(plate)} · " <b>{words.money(@first.price)}</b></span>
+    <span class="caption">
+      <span class="title">{title(plate)}</span>
+      <span class="figures">"{years(plate)} · " <b>{words.money(@first.price)}</b></span>
+    </span>
   </span>
 }
 

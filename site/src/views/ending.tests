@@ -59,13 +59,14 @@ test "a new garden replaces the old one only once that's confirmed" {
 }
 
 // The reckoning of a gardener who has only lifted and waited.
-fn reckoning_of(take game: Game) -> BrowserTab {
+fn reckoning_of(take game: Game, width: Int = 320, height: Int = 568) -> BrowserTab {
   while game.year < 1637 {
     game.lift()
     game.wait_for_spring()
   }
 
   tab = open_game(game)
+  tab.resize(width, height)
   turn_season(tab)
   tab
 }
@@ -83,9 +84,12 @@ fn has_covered_flower(tab: BrowserTab, plates: Str) -> Bool {
 
 test "a phone shows the finest flowers clear of their stamps, with whole words and both buttons" {
   set_time_limit(120s)
-  tab = reckoning_of(Game(1))
   (width, height) = each((320, 568), (390, 800))
-  tab.resize(width, height)
+  tab = reckoning_of(Game(1), width: width, height: height)
+  for part in tab.bounding_boxes(css("dialog :is(h2, button)")) {
+    expect 0.0 <= part.y and part.y + part.height <= F64(height)
+  }
+
   expect tab.texts(css(".finest .title"))
     == ["Generael Gouda", "Admirael Liefkens", "Admirael Brabanson"]
   expect not has_split_title(tab) and not has_covered_flower(tab, ".finest")
