@@ -163,6 +163,32 @@ test "each of the pedlar's lots can be bought once, and he has new ones the next
   game.buy(2)
 }
 
+fn Game.names(self) -> List<Text> { @varieties.map(variety => variety.name) }
+
+test "a bought variety gets its usual name, or an unused one if that's taken" {
+  (chosen, bought) = each(("Semper", "Bolwerk"), ("Bolwerk", "Sweerts"))
+  var game = Game(1)
+  game.rename(1, Name(chosen))
+  _ = game.sell(small_broken)
+  game.lift()
+  game.buy(2)
+  expect game.names() == ["Gouda", chosen, "Brabanson", "van der Eyck", "Catelijn", bought]
+}
+
+test "a seedling whose name is taken gets an unused one, and its sisters keep theirs" {
+  (chosen, second) = each(("Liefkens", "Coornhart"), ("Coornhart", "Merian"))
+  var game = Game(1)
+  game.rename(1, Name(chosen))
+  game.sow(parrot, parrot)
+  for _ in 0..2 {
+    game.lift()
+    game.wait_for_spring()
+  }
+
+  game.lift()
+  expect game.names()[5..] == ["Bolwerk", second, "Pottebacker"] and Set.of(game.names()).size == 8
+}
+
 // A move names bulbs by their places in the garden, so that it nearly always names real ones.
 type Move =
   | sell(u8)
