@@ -7,7 +7,9 @@ import ./rules/game { Game, call_in }
 import ./rules/genes { Form, Look, Streak }
 
 // Windows from the narrowest phone up, with some on each side of where the styles change.
-pub const window_widths: List<Int> = [320, 340, 360, 390, 430, 559, 560, 639, 640, 700, 959, 960, 1280]
+pub const window_widths: List<Int> = [
+  320, 340, 360, 390, 430, 559, 560, 639, 640, 700, 959, 960, 1280,
+]
 
 // The text of the one element that matches.
 pub fn text_of(tab: BrowserTab, selector: Str) -> Text {
@@ -53,9 +55,13 @@ pub fn accepting(luck: Int, years: [Int], until: Int) -> Game {
 // The game with another purse. Its money came from selling patterns that no test grows.
 pub fn with_purse(game: Game, purse: Int) -> Game {
   var ledger = copy game.ledger
-  rarities = Form.all.flat_map(
-    form => Streak.all.map(streak => Look { color: :sable, ground: :white, form, streak })
-  )
+  rarities = Form.all.flat_map(form => Streak.all.map(streak => Look {
+    color: :sable,
+    ground: :white,
+    form,
+    streak,
+  }))
+
   while 60 + ledger.takings() < purse {
     _ = ledger.sell(1623, 0, 0, rarities[ledger.sales.size % rarities.size])
   }

@@ -90,6 +90,8 @@ pub type Game {
   // Blooms and sales name a variety by its number, so each keeps its place, its name and its
   // origin.
   claim every pub method except [rename] { @varieties.starts_with(old @varieties) }
+  // No move gives a variety a name that another has.
+  claim every method { varieties.gives_no_name_twice(@varieties, old @varieties) }
   // A clean bulb sickens only when spring comes.
   claim every pub method except [wait_for_spring] { garden.spares_the_clean(@garden, old @garden) }
   // Only these moves bring a bulb, take one away or change its weight, and each says how.

@@ -1,5 +1,6 @@
 // A variety is one bulb and all its daughters. Each seedling begins a new one.
 import json { Json }
+import unicode
 import ./genes { Look }
 
 pub const longest_name = 24
@@ -17,6 +18,16 @@ pub fn Origin.has_parents_among(self, count: Int) -> Bool {
 pub data Variety { name: Name, origin: Origin }
 
 pub Variety is Json
+
+// Each variety either still has the name that it had, or has one that no other does. Older saves
+// may have two of a name, so this is a rule for moves and not for games.
+pub spec fn gives_no_name_twice(later: [Variety], earlier: [Variety]) -> Bool {
+  every number, variety in later {
+    name = unicode.trim(variety.name)
+    (earlier.get(number) is some(was) and unicode.trim(was.name) == name)
+      or every other, it in later { other == number or unicode.trim(it.name) != name }
+  }
+}
 
 // Florists and towns whose names were given to tulips.
 const names: List<Text> = [
