@@ -5,6 +5,7 @@ import ./rules/bulb { Bulb }
 import ./rules/collectors { Wish }
 import ./rules/game { Game, call_in }
 import ./rules/genes { Form, Look, Streak }
+import ./rules/varieties { Name }
 
 // Windows from the narrowest phone up, with some on each side of where the styles change.
 pub const window_widths: List<Int> = [
@@ -79,4 +80,14 @@ pub fn with_shelved(game: Game, bulbs: [Bulb]) -> Game {
   var saved = json.parse(json.encode(game)).tree()
   _ = saved.put("garden", json.parse(json.encode(garden)).tree())
   json.decode<Game>(json.encode(saved))
+}
+
+// A game whose varieties each have a name of one word, in the widest letters.
+pub fn with_wide_names(letters: Int) -> Game {
+  var game = Game(1)
+  for variety, last in ["W", "M", "O", "Q", "H"] {
+    game.rename(variety, Name("W".repeat(letters - 1) + last))
+  }
+
+  game
 }

@@ -2,6 +2,7 @@
 // and bulbs are divided and moved in autumn.
 import json { Json }
 import random
+import unicode
 import ./beds { Plot }
 import ./bulb { Bulb }
 import ./catalog { Bloom, Catalog }
@@ -477,13 +478,19 @@ pub fn Game.lease_canal_bed(edit self) {
 }
 
 pub fn Game.rename(edit self, variety: Int, name: Name) {
+  // It's refused just if the name is another variety's, and not also this one's.
+  claim fails
+    == (unicode.trim((old @varieties)[variety].name) != unicode.trim(name)
+      and any it in old @varieties { unicode.trim(it.name) == unicode.trim(name) })
+
   // That variety takes the name, and nothing else changes.
   claim identical(self, Game { ..old self, varieties: @varieties })
   claim @varieties.size == old @varieties.size
   claim every number, was in old @varieties {
-    @varieties[number] == if number == variety { Variety { ..was, name } } else { was }
+    @varieties[number] == if succeeds and number == variety { Variety { ..was, name } } else { was }
   }
 
+  if not varieties.can_rename(@varieties, variety, name) { fail Refusal.name_taken }
   @varieties[variety].name = name
 }
 
@@ -664,7 +671,7 @@ fn Game.add_variety(edit self, origin: Origin) -> Int {
   proved require origin.has_parents_among(@varieties.size)
 
   number = @varieties.size
-  @varieties.push(Variety { name: varieties.usual_name(number), origin })
+  @varieties.push(Variety { name: varieties.next_name(@varieties), origin })
   number
 }
 

@@ -189,6 +189,21 @@ test "a seedling whose name is taken gets an unused one, and its sisters keep th
   expect game.names()[5..] == ["Bolwerk", second, "Pottebacker"] and Set.of(game.names()).size == 8
 }
 
+test "a name is refused if it's another's but for the spaces at its ends" {
+  var game = Game(1)
+  expect game.rename(1, Name(each("Gouda", " Gouda ", "Gouda\u{a0}"))) fails Refusal.name_taken
+  expect game == Game(1) and Set.of(game.names()).size == 5
+}
+
+test "a new variety finds a name, however many of the likely ones are taken" {
+  var game = Game(1)
+  for variety, name in ["Bolwerk", "Sweerts", "Bolwerk 2", "Sweerts 2"] {
+    game.rename(variety, Name(name))
+  }
+
+  expect varieties.next_name(game.varieties) == "Bolwerk 3"
+}
+
 // A move names bulbs by their places in the garden, so that it nearly always names real ones.
 type Move =
   | sell(u8)

@@ -19,6 +19,15 @@ pub data Variety { name: Name, origin: Origin }
 
 pub Variety is Json
 
+fn is_same_name(a: Str, b: Str) -> Bool { unicode.trim(a) == unicode.trim(b) }
+
+fn is_taken(known: [Variety], name: Str) -> Bool { known.any(it => is_same_name(it.name, name)) }
+
+// A variety may keep its own name, even in an older save where another has it too.
+pub fn can_rename(known: [Variety], variety: Int, name: Str) -> Bool {
+  is_same_name(known[variety].name, name) or not is_taken(known, name)
+}
+
 // Each variety either still has the name that it had, or has one that no other does. Older saves
 // may have two of a name, so this is a rule for moves and not for games.
 pub spec fn gives_no_name_twice(later: [Variety], earlier: [Variety]) -> Bool {
@@ -49,3 +58,15 @@ pub fn usual_name(variety: Size) -> Name {
 }
 
 expect usual_name(0) == "Gouda" and usual_name(39) == "Vianen" and usual_name(65) == "Liefkens 2"
+
+// The name for a new variety. If its usual one is taken, it gets one from far down the list, so
+// that the varieties that come just after it still get theirs.
+pub fn next_name(known: [Variety]) -> Name {
+  claim every it in known { unicode.trim(it.name) != unicode.trim(result) }
+  claim result == usual_name(known.size)
+    or any it in known { unicode.trim(it.name) == unicode.trim(usual_name(known.size)) }
+
+  var number = known.size
+  while is_taken(known, usual_name(number)) { number += names.size / 2 }
+  usual_name(number)
+}

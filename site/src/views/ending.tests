@@ -1,7 +1,7 @@
 import test_tabs { BrowserTab, css }
-import ../helpers { open_game, text_of, turn_season, window_widths }
+import ../helpers { open_game, text_of, turn_season, window_widths, with_wide_names }
 import ../rules/game { Game }
-import ../rules/varieties { Name }
+import ../rules/varieties
 
 with test_tabs
 
@@ -95,16 +95,6 @@ test "a phone shows the finest flowers clear of their stamps, with whole words a
   expect not has_split_title(tab) and not has_covered_flower(tab, ".finest")
   for button in ["Start a new garden", "Keep this one", "Keep gardening"] { tab.click(button) }
   expect tab.count(css("dialog")) == 0
-}
-
-// A game whose varieties are all called by a word of the widest letter.
-fn with_wide_names(letters: Int) -> Game {
-  var game = Game(1)
-  for variety, last in ["W", "M", "O", "Q", "H"] {
-    game.rename(variety, Name("W".repeat(letters - 1) + last))
-  }
-
-  game
 }
 
 test "in any window, a word as long as the game's longest stays whole, and no stamp covers a flower" {

@@ -3,6 +3,7 @@ import icons { Icon }
 import unicode
 import ../play
 import ../rules/bulb { Bulb }
+import ../rules/refusal { Refusal }
 import ../rules/varieties { Name }
 import ../words
 
@@ -10,6 +11,7 @@ pub view Title(bulb: Bulb) {
   var draft = ""
   var is_editing = false
   live name = Name.of(unicode.trim(@draft))
+  live is_taken = not varieties.can_rename(play.current.varieties, bulb.variety, @draft)
 
   fn begin() {
     @draft = play.current.varieties[bulb.variety].name
@@ -17,6 +19,7 @@ pub view Title(bulb: Bulb) {
   }
 
   fn finish() {
+    if @is_taken { return Window.focus("variety-name") }
     play.rename(bulb.variety, @name else return)
     @is_editing = false
   }
@@ -30,13 +33,19 @@ pub view Title(bulb: Bulb) {
       }
     >
       <input
+        id="variety-name"
         aria-label="Name of this variety"
+        aria-invalid={@is_taken}
+        aria-describedby={if @is_taken { "name-taken" } else { none }}
         maxlength={varieties.longest_name}
         autofocus
         value={edit @draft}
       />
       <button disabled={@name is none}>"Name it"</button>
     </form>
+    if @is_taken {
+      <p id="name-taken" role="alert">{Refusal.name_taken.message}</p>
+    }
   } else {
     <div class="titled">
       <h2>{words.bulb_title(play.current, bulb)}</h2>

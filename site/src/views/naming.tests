@@ -1,8 +1,8 @@
 import json
 import test_tabs { BrowserTab, css, open_tab }
-import ../helpers { open_game, text_of, turn_season }
+import ../helpers { open_game, text_of, turn_season, with_wide_names }
 import ../rules/game { Game }
-import ../rules/varieties { Name }
+import ../rules/varieties
 
 with test_tabs
 
@@ -83,11 +83,7 @@ test "a save with two varieties of one name opens as it was, plays on, and eithe
 
 test "the widest name fits a phone, wherever it's shown" {
   set_time_limit(120s)
-  var game = Game(1)
-  for variety in 0..5 {
-    game.rename(variety, Name("W".repeat(varieties.longest_name)))
-  }
-
+  var game = with_wide_names(varieties.longest_name)
   _ = game.sell(5)
   game.sow(1, 2)
   game.lift()
@@ -103,4 +99,13 @@ test "the widest name fits a phone, wherever it's shown" {
     tab.click(step)
     expect not tab.overflows_horizontally(css("html, dialog, #card"))
   }
+}
+
+test "the narrowest phone shows why a name is refused, beside the name" {
+  set_time_limit(120s)
+  tab = open_tab("/")
+  tab.resize(320, 568)
+  rename(tab, 2, "Gouda")
+  (why, buttons) = (tab.bounding_box(css("#name-taken")), tab.bounding_box(css("#card .choices")))
+  expect why.y + why.height <= buttons.y and not tab.overflows_horizontally(css("html, #card"))
 }
