@@ -28,6 +28,29 @@ test "undo can't erase another tab's move" {
   expect first.is_disabled("Undo") and text_of(first, "#purse") == "ƒ880"
 }
 
+const readme: Str = embed "../../README.md"
+
+fn help_in(tab: test_tabs.BrowserTab) -> Text {
+  tab.click("How to play")
+  help = text_of(tab, "dialog")
+  tab.click("Back to the garden")
+  help
+}
+
+test "a reload keeps the moves and ends Undo, as How to play and the README say" {
+  tab = open_tab("/")
+  tab.click("Accept")
+  sell_first(tab)
+  tab.reload()
+  expect tab.count(css(".held")) == 1 and text_of(tab, "#purse") == "ƒ552"
+  expect tab.is_disabled("Undo")
+  for guide in [help_in(tab), Text(readme)] {
+    expect guide.contains(
+      "ends when the season turns, when you reload or close the page, or when another tab makes a move"
+    )
+  }
+}
+
 fn shelve_one(tab: test_tabs.BrowserTab) {
   turn_season(tab)
   tab.click(css("#plot-5"))
