@@ -51,6 +51,42 @@ test "a reload keeps the moves and ends Undo, as How to play and the README say"
   }
 }
 
+// What may come between a move and its Undo, in the words that would warn of it.
+table Interruption | words: Str {
+  turn             | "the season turns"
+  reload           | "reload"
+  close            | "close the page"
+  move_elsewhere   | "another tab makes a move"
+  open_elsewhere   | "open another tab"
+  look_away        | "switch tabs"
+  browse           | "open the catalog"
+}
+
+test "Undo is ended by just the things that How to play warns of" {
+  var tab = open_tab("/")
+  help = help_in(tab)
+  sell_first(tab)
+  interruption = each(Interruption.all)
+  match interruption {
+    :turn => turn_season(tab)
+    :reload => tab.reload()
+    :close => {
+      tab.close()
+      tab = open_tab("/")
+    }
+    :move_elsewhere => open_tab("/").click("Accept")
+    :open_elsewhere => open_tab("/").reload()
+    :look_away => {
+      tab.hide()
+      wait(1h)
+      tab.show()
+    }
+    :browse => tab.click("Catalog")
+  }
+
+  expect tab.is_disabled("Undo") == help.contains(interruption.words)
+}
+
 fn shelve_one(tab: test_tabs.BrowserTab) {
   turn_season(tab)
   tab.click(css("#plot-5"))
