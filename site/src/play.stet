@@ -28,7 +28,7 @@ live other_tabs = storage.watch("game", on.outside_change: @older_save = read_ol
 
 live older_game: Game? = if @older_save is some(text) { game.from_save(text) } else { none }
 
-// Undo reaches back to the start of the season, and never over another tab's move.
+// Undo isn't saved, and never reaches over the turn of a season or another tab's move.
 var history = undo.History<Game>.new()
 
 live saved = storage.slot(

@@ -56,6 +56,11 @@ pub view Help(on.close) {
         "bulb's card says who would pay what. There's no mark on a bulb that's too light to flower next "
         "spring, or for a flower or a streak that you haven't yet seen in its variety."
       </dd>
+      <dt>"Undo"</dt>
+      <dd>
+        "It takes back this season's moves, one by one. It ends when the season turns, when you reload or "
+        "close the page, or when another tab makes a move."
+      </dd>
       <dt>"Prices"</dt>
       <dd>
         "The second flower of a pattern fetches two thirds of the first, the third a half, and so on. "
