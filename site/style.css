@@ -57,8 +57,10 @@ h1, h2, h3, p, ul, ol, dl, dd, figure { margin: 0 }
 /* Notices go over the skyline, where they are out of the way of the card's buttons. */
 .toasts { --toasts-inset: 4.5rem auto auto 30%; width: 19rem }
 
-/* A question may list many bulbs. The list scrolls, so that the title and the buttons stay in sight. */
-dialog.confirm p { max-height: max(100dvh - 17rem, 6rem); overflow: auto; overflow-wrap: anywhere; white-space: pre-line }
+/* A question may list many bulbs, so its buttons stay in sight while it scrolls. */
+dialog.confirm { padding-bottom: 0 }
+dialog.confirm p { overflow-wrap: anywhere; white-space: pre-line }
+.confirm-buttons { position: sticky; bottom: 0; padding-block: 0.5rem 1.5rem; margin-top: 1rem; background: var(--paper) }
 
 main { max-width: 90rem; margin-inline: auto; padding: 0.8rem 1rem }
 #refused { margin-bottom: 0.8rem }
