@@ -129,6 +129,31 @@ test "a garden from before commissions meets its present year's caller" with tes
     == "Widow Six 3× market · due 1630 A flamed cupped tulip of any color"
 }
 
+// The page saved this after a commission was accepted, a pod was sown and a bulb was shelved.
+const with_commissions: Str = embed "with_commissions.json"
+const first_caller = "Mistress Visscher 3× market · due 1627 A marbled pointed tulip of any color"
+
+test "a garden that's been saved opens with its commission, tray, shelf and lots" with test_tabs {
+  tab = open_tab("/")
+  tab.store(:unsent, "game", with_commissions)
+  tab.reload()
+  expect text_of(tab, ".held") == first_caller and text_of(tab, ".shelf .plot") == "Gouda 280 az"
+  expect tab.texts(css(".trays li")) == ["Gouda × Catelijn flowers 1626", "empty", "empty"]
+  expect tab.texts(css(".lot")) == [
+    "Plain scarlet with a white base, pointed petals Clean, 160 azen Buy ƒ210",
+    "Plain violet with a yellow base, cupped petals Clean, 150 azen Buy ƒ220",
+    "Flamed scarlet on white, cupped petals Sick, 140 azen Buy ƒ369",
+  ]
+}
+
+test "a garden with no move yet opens with the caller that its stored luck brings" with test_tabs {
+  tab = open_tab("/")
+  tab.store(:unsent, "opening_luck", "1", is_heard: false)
+  tab.reload()
+  expect text_of(tab, ".offer .terms")
+    == "Madam Olycan 3× market · due 1627 A feathered rose of any form"
+}
+
 const billion = 1_000_000_000
 
 test "a save is refused if a date, an id, an age or a price in it is impossible" {

@@ -224,3 +224,33 @@ test "pressing another bulb only opens its card, if no swap is asked for or it's
   tab.click(css("#plot-2"))
   expect text_of(tab, "#card h2") == "Liefkens" and tab.is_disabled("Undo")
 }
+
+test "an empty plot says what it's for, and a second press on a tulip closes its card" {
+  tab = open_tab("/")
+  tab.click(css("#plot-3"))
+  expect text_of(tab, ".toast")
+    .contains("This plot is empty. In autumn, choose a bulb and then a plot to plant it in.")
+  expect tab.is_disabled("Undo")
+  tab.click(css("#plot-0"))
+  expect text_of(tab, "#card h2") == "Generael Gouda"
+  tab.click(css("#plot-0"))
+  expect tab.count(css("#card")) == 0 and tab.is_focused(css("#plot-0"))
+}
+
+test "a shelved bulb can swap only with a planted one" {
+  tab = open_tab("/")
+  turn_season(tab)
+  for plot in [4, 5] {
+    tab.click(css("#plot-{plot}"))
+    tab.click("Shelve")
+  }
+
+  tab.click(css("#shelved-3"))
+  tab.click("Swap…")
+  expect tab.count(css(".bed .swappable")) == 7 and tab.count(css(".shelf .swappable")) == 0
+  tab.click(css("#shelved-4"))
+  expect text_of(tab, "#card h2") == "Gouda" and tab.count(css(".swappable")) == 0
+  tab.click("Undo")
+  expect text_of(tab, "#plot-5 .tag") == "Gouda 280 az"
+  expect tab.texts(css(".shelf .name")) == ["van der Eyck"]
+}

@@ -129,6 +129,26 @@ test "the last forfeits come out of the fortune, and nobody calls again" {
   }
 }
 
+test "two forfeits share a short purse, and the ledger tells what each took" {
+  tab = open_game(accepting(1, [1635, 1636], until: 1637))
+  names = tab.texts(css(".held b"))
+  turn_season(tab)
+  question = text_of(tab, "dialog p")
+  expect tab.is_visible("Forfeit ƒ60?") and names.size == 2
+  expect names.all(name => question.contains("{name} is still waiting for"))
+  expect question.ends_with("Lifting ends those commissions, and leaves ƒ0 in your purse.")
+  tab.click("Lift and forfeit")
+  wait(1s)
+  expect text_of(tab, "dialog h2") == "You leave the trade with ƒ0"
+
+  tab.reload()
+  expect tab.count(css("dialog")) == 0
+  for button in ["Ledger", "Commissions"] { tab.click(button) }
+  [later, earlier] = tab.texts(css("tbody tr:has(.caller)")) else panic("there aren't two rows")
+  expect earlier.starts_with("1635") and earlier.ends_with("Forfeited ƒ60 in 1637")
+  expect later.starts_with("1636") and later.ends_with("Forfeited ƒ0 in 1637")
+}
+
 test "a yes to one forfeit isn't taken for another, if a second tab has played meanwhile" {
   first = open_game(due_in_1628())
   second = test_tabs.open_tab("/")

@@ -1,5 +1,5 @@
 import test_tabs { css, open_tab }
-import ../helpers { open_game, text_of, turn_season }
+import ../helpers { open_game, text_of, turn_season, with_purse }
 import ../rules/game { Game }
 import ../rules/gardeners
 
@@ -46,6 +46,14 @@ test "the next home is priced against the purse" {
   expect text_of(tab, "#prospect")
     == "The trade ends after spring 1637. Another ƒ1,448 would buy a cottage by the dunes."
   expect tab.texts(css(".met")) == ["Sell a flower (done)"]
+}
+
+test "the last home is within reach at just its price" {
+  (purse, prospect) = each(
+    (19_999, "Another ƒ1 would buy a country estate on the Vecht."),
+    (20_000, "You can already afford a country estate on the Vecht."),
+  )
+  expect text_of(open_game(with_purse(Game(1), purse)), "#prospect").ends_with(prospect)
 }
 
 test "a breeder meets ambitions that a keeper doesn't" {

@@ -33,3 +33,16 @@ test "a gardener with nothing left is given one bulb" {
   expect tab.count(css(".shelf .plot")) == 1 and text_of(tab, "#purse") == "ƒ60"
   expect tab.count(css(".lot button:disabled")) == 3
 }
+
+test "a bought variety's plate says that it came from the pedlar" {
+  tab = open_game(Game(1))
+  for target in [css("#plot-0"), "Sell for ƒ492"] { tab.click(target) }
+  turn_season(tab)
+  for target in [css(".lot:nth-child(3) button"), css("#shelved-9"), css("#plot-0")] {
+    tab.click(target)
+  }
+
+  turn_season(tab)
+  for target in ["Catalog", css(".plate", showing: "Bolwerk")] { tab.click(target) }
+  expect text_of(tab, "#history") == "From the pedlar. You have 1 bulb."
+}

@@ -1,5 +1,5 @@
 import test_tabs { css, open_tab }
-import ../helpers { text_of, turn_season }
+import ../helpers { accepting, open_game, text_of, turn_season }
 
 with test_tabs
 
@@ -48,4 +48,45 @@ test "nothing is sown if the choice is canceled, or once the trays are full" {
 
   tab.click(css("#plot-0"))
   expect tab.is_disabled("No free tray") and tab.count(css(".sprout")) == 9
+}
+
+test "the trays, the ledger and the seedlings' plates call a renamed parent by its new name" {
+  set_time_limit(120s)
+  tab = open_tab("/")
+  for target in [
+    css("#plot-0"), "Sell for ƒ492", css("#plot-1"), "Save seed…", "Catelijn", css("#plot-4"),
+    "Save seed…", "Its own", css("#plot-5"), "Rename",
+  ] {
+    tab.click(target)
+  }
+
+  tab.type("Name of this variety", "Semper")
+  tab.click("Name it")
+  expect tab.texts(css(".trays span")) == ["Semper × Catelijn", "van der Eyck alone", "empty"]
+  tab.click("Ledger")
+  expect text_of(tab, ".named") == "Generael Semper"
+  tab.click("Garden")
+
+  for _ in 0..5 { turn_season(tab) }
+  for (seedling, plot) in [("Bolwerk", 3), ("Oudenaerde", 8)] {
+    tab.click(css(".shelf .plot", showing: seedling))
+    tab.click(css("#plot-{plot}"))
+  }
+
+  turn_season(tab)
+  for button in ["Go on to spring", "Catalog"] { tab.click(button) }
+  for (seedling, parents) in [
+    ("Bolwerk", "Semper × Catelijn"), ("Oudenaerde", "van der Eyck alone"),
+  ] {
+    tab.click(css(".plate", showing: seedling))
+    expect text_of(tab, "#history") == "Sown in 1623, from {parents}. You have 1 bulb."
+    tab.click("Close")
+  }
+}
+
+test "seed is called too late only while the trade lasts, and would end before it flowers" {
+  (year, is_late) = each((1634, false), (1635, true), (1637, true), (1638, false))
+  tab = open_game(accepting(1, [], until: year))
+  for target in [css("#plot-4"), "Save seed…"] { tab.click(target) }
+  expect tab.is_visible("They'll flower too late for the trade, which ends in 1637.") == is_late
 }
