@@ -15,6 +15,6 @@ pub table Refusal      | message: Str {
   too_many_commissions | "You can't hold any more commissions."
   not_held             | "You don't hold that commission."
   not_wished_for       | "That isn't the flower that the collector wants."
-  name_taken | "Another variety already has that name. Lost ones count too."
+  name_taken           | "Another variety already has that name. Lost ones count too."
   changed_elsewhere    | "The garden has changed in another tab, so nothing was done."
 }

@@ -63,8 +63,9 @@ expect usual_name(0) == "Gouda" and usual_name(39) == "Vianen" and usual_name(65
 // that the varieties that come just after it still get theirs.
 pub fn next_name(known: [Variety]) -> Name {
   claim every it in known { unicode.trim(it.name) != unicode.trim(result) }
-  claim result == usual_name(known.size)
-    or any it in known { unicode.trim(it.name) == unicode.trim(usual_name(known.size)) }
+  claim result == usual_name(known.size) or any it in known {
+    unicode.trim(it.name) == unicode.trim(usual_name(known.size))
+  }
 
   var number = known.size
   while is_taken(known, usual_name(number)) { number += names.size / 2 }
