@@ -1,6 +1,7 @@
 import test_tabs { css, open_tab, wait }
-import ./helpers { open_game, text_of, turn_season, window_widths, with_purse }
+import ./helpers { open_game, text_of, turn_season, window_widths }
 import ./rules/game { Game }
+import ./staging { with_purse }
 
 with test_tabs
 

@@ -1,17 +1,11 @@
-import ./helpers { accepting, with_purse }
 import ./rules/game { Game }
+import ./staging { accepting, idled, lifted, with_purse }
 
 fn texts(game: Game) -> List<Text> { of_season(game).map(item => item.text) }
 
-fn pass_year(edit game: Game) {
-  game.wait_for_spring()
-  game.lift()
-}
-
 // The first autumn, with only these bulbs kept.
 fn keeping(ids: [Int]) -> Game {
-  var game = Game(1)
-  game.lift()
+  var game = lifted(Game(1))
   for id in 0..9 {
     if not ids.has(id) { game.compost(id) }
   }
@@ -22,7 +16,7 @@ fn keeping(ids: [Int]) -> Game {
 test "a garden of sick bulbs is warned, and the end of a variety is told" {
   var game = keeping([1, 5])
   game.move(5, none)
-  pass_year(edit game)
+  game = lifted(idled(game, until: 1624))
   expect texts(game) == [
     "You've lost 1 bulb of Brabanson, and have no more.",
     "Every bulb you have is sick, and will dwindle. Save seed while they still flower.",
@@ -42,8 +36,7 @@ test "a bulb that's too light to flower shows the sickness in its leaves" {
 test "seedlings are announced when they're ready, and again at their first flowering alone" {
   var game = Game(1)
   game.sow(3, 3)
-  game.lift()
-  for _ in 0..2 { pass_year(edit game) }
+  game = lifted(idled(game, until: 1625))
   expect texts(game) == ["3 seedlings have left their trays, ready to plant."]
 
   debut = "Your seedling Bolwerk is in flower for the first time."
@@ -69,7 +62,7 @@ test "each forfeit is told in its own autumn alone, with what it cost" {
   game.lift()
   expect texts(game).filter(text => text.contains("forfeited"))
     == ["Madam Olycan waited in vain for a feathered rose of any form. You've forfeited ƒ200."]
-  pass_year(edit game)
+  game = lifted(idled(game, until: 1628))
   expect texts(game).filter(text => text.contains("forfeited")) == [
     "Admiral Reael waited in vain for a flamed parrot tulip of any color. You've forfeited ƒ50.",
   ]

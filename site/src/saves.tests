@@ -1,8 +1,9 @@
 // A save may have been damaged, or edited by hand. The page either refuses it or can draw it.
 import json
 import test_tabs { css, open_blank_tab, open_tab }
-import ./helpers { accepting, luck_for, open_game, text_of, turn_season }
+import ./helpers { open_game, text_of, turn_season }
 import ./rules/game { Game, from_save }
+import ./staging { accepting, idled, lifted, luck_for }
 
 // The spring of 1626, with something of each kind that a save can hold.
 fn busy_game() -> Game {
@@ -12,11 +13,7 @@ fn busy_game() -> Game {
   game.lift()
   game.buy(2)
   game.move(game.divide(4), 7)
-  for _ in 0..2 {
-    game.wait_for_spring()
-    game.lift()
-  }
-
+  game = lifted(idled(game, until: 1625))
   game.move(11, 8)
   game.wait_for_spring()
   game.sow(3, 4)

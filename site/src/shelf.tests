@@ -1,9 +1,10 @@
 // The warning about bulbs that are left on the shelf.
 import test_tabs { BrowserTab, css, open_tab, wait }
-import ./helpers { open_game, text_of, turn_season, with_shelved }
+import ./helpers { open_game, text_of, turn_season }
 import ./rules/bulb { Bulb, Health, Weight }
 import ./rules/game { Game, from_save }
 import ./rules/varieties { Name }
+import ./staging { lifted, with_shelved }
 
 with test_tabs
 
@@ -69,8 +70,7 @@ test "a clean bulb is named only in its last autumn on the shelf" {
 
 // The first autumn, with these on the shelf. Each is a daughter of the bulb that has the given id.
 fn autumn_with(daughters: [(Int, Weight, Health)]) -> Game {
-  var game = Game(1)
-  game.lift()
+  game = lifted(Game(1))
   with_shelved(game, daughters.map(((id, weight, health)) => {
     mother = game.garden.tulips[id].bulb
     Bulb(mother.variety, mother.genes, weight, health: health)

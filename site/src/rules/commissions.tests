@@ -1,5 +1,5 @@
 import json
-import ../helpers { accepting, luck_for, with_purse }
+import ../staging { accepting, luck_for, with_purse }
 import ./collectors { Wish }
 import ./game { Game, from_save }
 import ./genes { Look }

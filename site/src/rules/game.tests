@@ -1,4 +1,5 @@
 import json
+import ../staging { idled, lifted }
 import ./ambitions { Ambition }
 import ./beds { Bed, Plot }
 import ./refusal { Refusal }
@@ -9,12 +10,6 @@ const large_broken = 1
 const beside_broken = 2
 const too_small = 6
 const parrot = 7
-
-fn first_autumn(luck: Int = 1) -> Game {
-  var game = Game(luck)
-  game.lift()
-  game
-}
 
 test "the game opens in flower, with each bloom already painted" {
   game = Game(1)
@@ -32,7 +27,7 @@ test "a flower is sold once, and its twin then fetches less" {
 }
 
 test "each move has its season" {
-  var spring = Game(1), autumn = first_autumn()
+  var spring = Game(1), autumn = lifted(Game(1))
   expect spring.divide(large_broken) fails Refusal.not_autumn
   expect spring.move(large_broken, 3) fails Refusal.not_autumn
   expect spring.compost(large_broken) fails Refusal.not_autumn
@@ -52,10 +47,10 @@ test "the canal bed is leased once, by someone who can pay" {
 }
 
 test "a bulb sickens about as often as its risk says, and the journal tells of it" {
-  expect first_autumn().garden.risk(2) == 60
+  expect lifted(Game(1)).garden.risk(2) == 60
   var breaks = 0
   for luck in 0..500 {
-    var game = first_autumn(luck: luck)
+    var game = lifted(Game(luck))
     game.wait_for_spring()
     is_sick = game.garden.tulip(beside_broken).bulb.is_sick()
     expect is_sick == game.journal.any(entry => entry.event == :broke(beside_broken, 1))
@@ -68,11 +63,7 @@ test "a bulb sickens about as often as its risk says, and the journal tells of i
 test "the broken bulbs wither in time, and their blooms stay in the catalog" {
   var game = Game(1)
   first_blooms = copy game.catalog.blooms
-  for _ in 0..8 {
-    game.lift()
-    game.wait_for_spring()
-  }
-
+  game = idled(game, until: 1631)
   expect not game.garden.tulips.has(small_broken) and not game.garden.tulips.has(large_broken)
   expect game.journal.count(entry => entry.event == :withered(0)) == 2
   expect game.catalog.blooms[..8] == first_blooms[..]
@@ -111,11 +102,7 @@ test "two trays that ripen together give six seedlings, each with its own seed's
   game.sow(parrot, beside_broken)
   seeds = game.nursery.trays.flat_map(tray => tray.seeds)
   expect Set.of(seeds).size == 6
-  for _ in 0..2 {
-    game.lift()
-    game.wait_for_spring()
-  }
-
+  game = idled(game, until: 1625)
   game.sow(3, 3)
   game.lift()
   expect List.filled_by(6, at => game.garden.tulips.get(9 + at)?.bulb.genes)
@@ -180,12 +167,7 @@ test "a seedling whose name is taken gets an unused one, and its sisters keep th
   var game = Game(1)
   game.rename(1, Name(chosen))
   game.sow(parrot, parrot)
-  for _ in 0..2 {
-    game.lift()
-    game.wait_for_spring()
-  }
-
-  game.lift()
+  game = lifted(idled(game, until: 1625))
   expect game.names()[5..] == ["Bolwerk", second, "Pottebacker"] and Set.of(game.names()).size == 8
 }
 

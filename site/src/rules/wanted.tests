@@ -1,20 +1,12 @@
 import json
-import ../helpers { accepting, luck_for }
-import ./collectors { Wish }
-
-// The first autumn, with one commission held.
-fn holding(wish: Wish) -> Game {
-  var game = accepting(luck_for([(1623, wish)]), [1623], until: 1623)
-  game.lift()
-  game
-}
+import ../staging { holding, idled, lifted }
 
 fn marks(game: Game) -> List<(Int, Mark)> {
   game.garden.tulips.keys().filter_map(id => mark(game, game.garden.tulip(id)).map(it => (id, it)))
 }
 
 test "the broken Goudas are wanted as they are, and the clean one if it breaks" {
-  game = holding(:broken_color(:flamed, :crimson))
+  game = lifted(holding(:broken_color(:flamed, :crimson)))
   expect marks(game) == [(0, :wanted), (1, :wanted), (4, :wanted_if_broken)]
   expect buyers(game, game.garden.tulip(4))
     == [Buyer { call: game.commissions.held()[0], must_break: true, bid: 1476 }]
@@ -22,7 +14,7 @@ test "the broken Goudas are wanted as they are, and the clean one if it breaks" 
 
 test "a clean bulb isn't marked for its streak until its variety has flowered broken" {
   // Bulbs 2 and 6 are Liefkens, which breaks feathered. Only the first is near the sick.
-  var game = holding(:broken_color(:feathered, :rose))
+  var game = lifted(holding(:broken_color(:feathered, :rose)))
   while not game.garden.tulip(2).bulb.is_sick() {
     expect marks(game) == []
     game.wait_for_spring()
@@ -33,7 +25,7 @@ test "a clean bulb isn't marked for its streak until its variety has flowered br
 }
 
 test "a bulb that sickened while too light to flower isn't marked for its unseen streak" {
-  autumn = holding(:broken_color(:marbled, :violet))
+  autumn = lifted(holding(:broken_color(:marbled, :violet)))
   clean = autumn.garden.tulip(3).bulb
   var sick = copy clean
   sick.infect()
@@ -45,14 +37,9 @@ test "a bulb that sickened while too light to flower isn't marked for its unseen
 }
 
 test "a seedling isn't marked until it has flowered" {
-  var game = accepting(luck_for([(1623, :plain(:violet, :cup))]), [1623], until: 1623)
+  var game = holding(:plain(:violet, :cup))
   game.sow(3, 3)
-  for _ in 0..2 {
-    game.lift()
-    game.wait_for_spring()
-  }
-
-  game.lift()
+  game = lifted(idled(game, until: 1625))
   violets = [9, 10, 11].filter(id => game.garden.tulip(id).bulb.genes.color == :violet)
   expect marks(game) == [(3, :wanted)]
   game.move(violets[0], 11)

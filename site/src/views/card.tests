@@ -2,6 +2,7 @@ import json
 import test_tabs { css, open_tab }
 import ../helpers { open_game, text_of, turn_season }
 import ../rules/game { Game }
+import ../staging { lifted }
 
 with test_tabs
 
@@ -69,8 +70,7 @@ test "the card warns of a daughter who won't flower next spring" {
     (249, "Divide into 150 and 99", true),
     (250, "Divide into 150 and 100", false),
   )
-  var game = Game(1)
-  game.lift()
+  game = lifted(Game(1))
   tab = open_game(
     json.decode<Game>(json.encode(game).replace(`"weight":250`, "\"weight\":{weight}"))
   )
@@ -131,8 +131,7 @@ test "the drawings follow the bulb's weight and health" {
 
 // All that the page says of a clean tulip, and of its daughter, who sickens too light to flower.
 fn said_while_hiding(streak: Str) -> List<Text> {
-  var game = Game(1)
-  game.lift()
+  var game = lifted(Game(1))
   game.move(game.divide(3), 7)
   game.wait_for_spring()
   saved =
@@ -197,8 +196,7 @@ test "two bulbs change places by the keyboard alone" {
 }
 
 test "a planted bulb and a shelved one change places, whichever is chosen first" {
-  var game = Game(1)
-  game.lift()
+  var game = lifted(Game(1))
   for id in [3, 4] { game.move(id, none) }
   tab = open_game(game)
   (first, second) = each(("#plot-2", "#shelved-3"), ("#shelved-3", "#plot-2"))

@@ -1,7 +1,8 @@
 import json
 import test_tabs { css, wait }
-import ../helpers { accepting, luck_for, open_game, text_of, turn_season, with_purse }
+import ../helpers { open_game, text_of, turn_season }
 import ../rules/game { Game }
+import ../staging { accepting, idled, lifted, luck_for, with_purse }
 
 with test_tabs
 
@@ -67,16 +68,9 @@ fn lift_and_forfeit(tab: test_tabs.BrowserTab) {
 
 // The spring of 1628, for a gardener who accepted in autumn 1624 and hasn't delivered.
 fn due_in_1628() -> Game {
-  var game = accepting(luck_for([(1624, :plain(:violet, :cup))]), [], until: 1624)
-  game.lift()
+  var game = lifted(idled(Game(luck_for([(1624, :plain(:violet, :cup))])), until: 1624))
   game.accept()
-  game.wait_for_spring()
-  while game.year < 1628 {
-    game.lift()
-    game.wait_for_spring()
-  }
-
-  game
+  idled(game, until: 1628)
 }
 
 test "lifting asks before a forfeit, which is taken once, and leaves no debt" {
@@ -204,7 +198,7 @@ test "a phone's first screen tells of a caller, and one tap brings Accept into v
 
 test "a caller is told of only while they wait, and only where the board is below the beds" {
   set_time_limit(120s)
-  tab = open_game(accepting(1, [], until: 1636))
+  tab = open_game(idled(Game(1), until: 1636))
   tab.resize(1280, 800)
   expect not tab.is_visible(notice)
   tab.resize(390, 800)

@@ -1,13 +1,13 @@
 import test_tabs { css, open_tab }
-import ../helpers { open_game, text_of, turn_season, with_purse }
+import ../helpers { open_game, text_of, turn_season }
 import ../rules/game { Game }
 import ../rules/gardeners
+import ../staging { idled, lifted, with_purse }
 
 with test_tabs
 
 test "a break is announced at its price, and meets an ambition" {
-  var game = Game(1)
-  game.lift()
+  var game = lifted(Game(1))
   game.move(4, 7)
   game.move(2, 3)
   tab = open_game(game)
@@ -24,14 +24,10 @@ test "a break is announced at its price, and meets an ambition" {
 }
 
 test "losses are told, and so is the want of a sick line" {
-  var game = Game(1)
-  game.lift()
+  var game = lifted(Game(1))
   game.compost(8)
   for id in [0, 1, 5] { game.move(id, none) }
-  game.wait_for_spring()
-  game.lift()
-  game.wait_for_spring()
-  tab = open_game(game)
+  tab = open_game(idled(game, until: 1625))
   turn_season(tab)
   expect tab.texts(css(".news li")) == [
     "You've lost 1 bulb of Gouda.",

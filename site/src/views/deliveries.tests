@@ -1,16 +1,14 @@
 // Delivering a flower, from its mark in the bed to its line in the ledger.
 import json
 import test_tabs { BrowserTab, css }
-import ../helpers { accepting, luck_for, open_game, text_of, turn_season }
+import ../helpers { open_game, text_of, turn_season }
 import ../rules/bulb { Bulb }
 import ../rules/collectors { Wish }
 import ../rules/game { Game }
 import ../rules/genes { Genes }
+import ../staging { accepting, holding, luck_for }
 
 with test_tabs
-
-// The first spring, with one commission held.
-fn holding(wish: Wish) -> Game { accepting(luck_for([(1623, wish)]), [1623], until: 1623) }
 
 // The plots are counted from 0, as in their ids.
 fn marked_plots(tab: BrowserTab) -> List<Int> {

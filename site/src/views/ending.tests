@@ -1,7 +1,8 @@
 import test_tabs { BrowserTab, css }
-import ../helpers { open_game, text_of, turn_season, window_widths, with_wide_names }
+import ../helpers { open_game, text_of, turn_season, window_widths }
 import ../rules/game { Game }
 import ../rules/varieties
+import ../staging { idled, with_wide_names }
 
 with test_tabs
 
@@ -9,12 +10,7 @@ with test_tabs
 fn last_spring() -> Game {
   var game = Game(1)
   for id in [0, 1, 5] { _ = game.sell(id) }
-  while game.year < 1637 {
-    game.lift()
-    game.wait_for_spring()
-  }
-
-  game
+  idled(game, until: 1637)
 }
 
 test "the last spring's sales count in the reckoning, and later ones don't" {
@@ -59,13 +55,8 @@ test "a new garden replaces the old one only once that's confirmed" {
 }
 
 // The reckoning of a gardener who has only lifted and waited.
-fn reckoning_of(take game: Game, width: Int = 320, height: Int = 568) -> BrowserTab {
-  while game.year < 1637 {
-    game.lift()
-    game.wait_for_spring()
-  }
-
-  tab = open_game(game)
+fn reckoning_of(game: Game, width: Int = 320, height: Int = 568) -> BrowserTab {
+  tab = open_game(idled(game, until: 1637))
   tab.resize(width, height)
   turn_season(tab)
   tab

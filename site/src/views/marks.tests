@@ -1,22 +1,15 @@
 // Autumn's marks, in the beds, on the shelf and on the pedlar's lots, and what a card says of them.
 import json
 import test_tabs { BrowserTab, css }
-import ../helpers { accepting, luck_for, open_game, text_of, turn_season, with_purse }
+import ../helpers { open_game, text_of, turn_season }
 import ../rules/collectors { Wish }
 import ../rules/game { Game }
+import ../staging { accepting, holding, lifted, luck_for, with_purse }
 
 with test_tabs
 
 const flamed_crimson: Wish = :broken_color(:flamed, :crimson)
 const gouda_marks: List<Text> = ["1 wanted", "2 wanted", "6 wanted if broken"]
-
-// The first spring, with one commission held.
-fn holding(wish: Wish) -> Game { accepting(luck_for([(1623, wish)]), [1623], until: 1623) }
-
-fn lifted(take game: Game) -> Game {
-  game.lift()
-  game
-}
 
 // The plots are counted from 1, as a player counts them.
 fn bed_marks(tab: BrowserTab) -> List<Text> {

@@ -1,8 +1,9 @@
 import json
 import test_tabs { BrowserTab, css, open_tab }
-import ../helpers { open_game, text_of, turn_season, with_wide_names }
+import ../helpers { open_game, text_of, turn_season }
 import ../rules/game { Game }
 import ../rules/varieties
+import ../staging { with_wide_names }
 
 with test_tabs
 

@@ -1,6 +1,7 @@
 import test_tabs { css }
 import ../helpers { open_game, text_of, turn_season }
 import ../rules/game { Game }
+import ../staging { lifted }
 
 with test_tabs
 
@@ -25,8 +26,7 @@ test "a lot is paid for once, and arrives on the shelf as it was pictured" {
 }
 
 test "a gardener with nothing left is given one bulb" {
-  var game = Game(1)
-  game.lift()
+  var game = lifted(Game(1))
   for id in 0..9 { game.compost(id) }
   tab = open_game(game)
   tab.click("Take as a gift")

@@ -1,6 +1,7 @@
 import test_tabs { BrowserTab, css }
-import ../helpers { accepting, luck_for, open_game }
+import ../helpers { open_game }
 import ../rules/game { Game }
+import ../staging { accepting, luck_for }
 
 with test_tabs
 

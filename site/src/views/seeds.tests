@@ -1,5 +1,7 @@
 import test_tabs { css, open_tab }
-import ../helpers { accepting, open_game, text_of, turn_season }
+import ../helpers { open_game, text_of, turn_season }
+import ../rules/game { Game }
+import ../staging { idled }
 
 with test_tabs
 
@@ -86,7 +88,7 @@ test "the trays, the ledger and the seedlings' plates call a renamed parent by i
 
 test "seed is called too late only while the trade lasts, and would end before it flowers" {
   (year, is_late) = each((1634, false), (1635, true), (1637, true), (1638, false))
-  tab = open_game(accepting(1, [], until: year))
+  tab = open_game(idled(Game(1), until: year))
   for target in [css("#plot-4"), "Save seed…"] { tab.click(target) }
   expect tab.is_visible("They'll flower too late for the trade, which ends in 1637.") == is_late
 }
