@@ -1,10 +1,19 @@
 // Games for tests to start from.
-import json
-import ./rules/bulb { Bulb }
+import json { Json }
+import ./rules/bulb { Bulb, Weight }
 import ./rules/collectors { Wish }
 import ./rules/game { Game, call_in }
-import ./rules/genes { Form, Look, Streak }
+import ./rules/garden
+import ./rules/genes { Form, Genes, Look, Streak }
 import ./rules/varieties { Name }
+
+// These are the ids of some of the first garden's bulbs.
+pub const small_broken = 0
+pub const large_broken = 1
+pub const beside_broken = 2
+pub const van_der_eyck = 3
+pub const too_small = 6
+pub const parrot = 7
 
 // The first luck that brings these wishes in these years.
 pub fn luck_for(wishes: [(Int, Wish)]) -> Int {
@@ -43,6 +52,14 @@ pub fn accepting(luck: Int, years: [Int], until: Int) -> Game {
 // The first spring, with a commission held for this wish.
 pub fn holding(wish: Wish) -> Game { accepting(luck_for([(1623, wish)]), [1623], until: 1623) }
 
+// No move could make the games below, so they're written as saves and read back, which checks them.
+fn with_field<T: Json>(game: Game, name: Str, value: T) -> Game {
+  var saved = json.parse(json.encode(game)).tree()
+  expect saved.get(name) is not none
+  _ = saved.put(name, json.parse(json.encode(value)).tree())
+  json.decode<Game>(json.encode(saved))
+}
+
 // The game with another purse. Its money came from selling patterns that no test grows.
 pub fn with_purse(game: Game, purse: Int) -> Game {
   var ledger = copy game.ledger
@@ -57,19 +74,30 @@ pub fn with_purse(game: Game, purse: Int) -> Game {
     _ = ledger.sell(1623, 0, 0, rarities[ledger.sales.size % rarities.size])
   }
 
-  var saved = json.parse(json.encode(game)).tree()
-  _ = saved.put("ledger", json.parse(json.encode(ledger)).tree())
-  _ = saved.put("spent", json.parse("{60 + ledger.takings() - purse}").tree())
-  json.decode<Game>(json.encode(saved))
+  with_field(with_field(game, "ledger", ledger), "spent", 60 + ledger.takings() - purse)
 }
 
 // The game with these bulbs added to its shelf.
 pub fn with_shelved(game: Game, bulbs: [Bulb]) -> Game {
   var garden = copy game.garden
   for bulb in bulbs { _ = garden.shelve(bulb) }
-  var saved = json.parse(json.encode(game)).tree()
-  _ = saved.put("garden", json.parse(json.encode(garden)).tree())
-  json.decode<Game>(json.encode(saved))
+  with_field(game, "garden", garden)
+}
+
+// The game with another bulb in the place of the one that has this id.
+pub fn with_bulb(game: Game, id: Int, bulb: Bulb) -> Game {
+  with_field(game, "garden", garden.with_bulb(game.garden, id, bulb))
+}
+
+pub fn with_weight(game: Game, id: Int, weight: Weight) -> Game {
+  was = game.garden.tulip(id).bulb
+  with_bulb(game, id, Bulb(was.variety, was.genes, weight, health: was.health))
+}
+
+pub fn with_streak(game: Game, id: Int, streak: Streak) -> Game {
+  was = game.garden.tulip(id).bulb
+  genes = Genes { ..was.genes, streak }
+  with_bulb(game, id, Bulb(was.variety, genes, was.weight, health: was.health))
 }
 
 // A game whose varieties each have a name of one word, in the widest letters.

@@ -1,15 +1,10 @@
 import json
-import ../staging { idled, lifted }
+import ../staging {
+  beside_broken, idled, large_broken, lifted, parrot, small_broken, too_small, van_der_eyck,
+}
 import ./ambitions { Ambition }
 import ./beds { Bed, Plot }
 import ./refusal { Refusal }
-
-// These are the ids of some of the first garden's bulbs.
-const small_broken = 0
-const large_broken = 1
-const beside_broken = 2
-const too_small = 6
-const parrot = 7
 
 test "the game opens in flower, with each bloom already painted" {
   game = Game(1)
@@ -103,7 +98,7 @@ test "two trays that ripen together give six seedlings, each with its own seed's
   seeds = game.nursery.trays.flat_map(tray => tray.seeds)
   expect Set.of(seeds).size == 6
   game = idled(game, until: 1625)
-  game.sow(3, 3)
+  game.sow(van_der_eyck, van_der_eyck)
   game.lift()
   expect List.filled_by(6, at => game.garden.tulips.get(9 + at)?.bulb.genes)
     == seeds.map(it => some(it))
@@ -130,7 +125,7 @@ test "a flower that's left to seed can give pollen, but can't be sold or sown ag
   expect game.sow(large_broken, large_broken) fails Refusal.is_seeding
   expect game.sow(small_broken, too_small) fails Refusal.not_in_flower
   game.sow(small_broken, large_broken)
-  game.sow(3, 3)
+  game.sow(van_der_eyck, van_der_eyck)
   expect game.sow(4, 4) fails Refusal.no_free_tray
   expect game.sell(beside_broken) == 16
 }

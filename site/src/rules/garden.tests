@@ -16,6 +16,12 @@ fn planted(bulbs: [(Plot?, Health)]) -> Garden {
   garden
 }
 
+// For staging.tests. No method could do this, since a bulb never changes its genes.
+pub fn with_bulb(take garden: Garden, id: Int, bulb: Bulb) -> Garden {
+  garden.tulips[id].bulb = bulb
+  garden
+}
+
 fn risks(garden: Garden) -> List<List<Int>> {
   beds.Bed.all.map(bed => bed.plots().map(plot => garden.risk(plot)))
 }

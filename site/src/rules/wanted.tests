@@ -1,5 +1,4 @@
-import json
-import ../staging { holding, idled, lifted }
+import ../staging { holding, idled, lifted, van_der_eyck, with_bulb }
 
 fn marks(game: Game) -> List<(Int, Mark)> {
   game.garden.tulips.keys().filter_map(id => mark(game, game.garden.tulip(id)).map(it => (id, it)))
@@ -26,24 +25,23 @@ test "a clean bulb isn't marked for its streak until its variety has flowered br
 
 test "a bulb that sickened while too light to flower isn't marked for its unseen streak" {
   autumn = lifted(holding(:broken_color(:marbled, :violet)))
-  clean = autumn.garden.tulip(3).bulb
-  var sick = copy clean
+  var sick = copy autumn.garden.tulip(van_der_eyck).bulb
   sick.infect()
-  var game = json.decode<Game>(json.encode(autumn).replace(json.encode(clean), json.encode(sick)))
+  var game = with_bulb(autumn, van_der_eyck, sick)
   expect marks(game) == []
   game.wait_for_spring()
   game.lift()
-  expect marks(game) == [(3, :wanted)]
+  expect marks(game) == [(van_der_eyck, :wanted)]
 }
 
 test "a seedling isn't marked until it has flowered" {
   var game = holding(:plain(:violet, :cup))
-  game.sow(3, 3)
+  game.sow(van_der_eyck, van_der_eyck)
   game = lifted(idled(game, until: 1625))
   violets = [9, 10, 11].filter(id => game.garden.tulip(id).bulb.genes.color == :violet)
-  expect marks(game) == [(3, :wanted)]
+  expect marks(game) == [(van_der_eyck, :wanted)]
   game.move(violets[0], 11)
   game.wait_for_spring()
   game.lift()
-  expect marks(game) == [(3, :wanted), (violets[0], :wanted)]
+  expect marks(game) == [(van_der_eyck, :wanted), (violets[0], :wanted)]
 }

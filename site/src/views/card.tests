@@ -1,8 +1,9 @@
-import json
 import test_tabs { css, open_tab }
 import ../helpers { open_game, text_of, turn_season }
+import ../rules/bulb { Weight }
 import ../rules/game { Game }
-import ../staging { lifted }
+import ../rules/genes { Streak }
+import ../staging { large_broken, lifted, van_der_eyck, with_streak, with_weight }
 
 with test_tabs
 
@@ -70,10 +71,7 @@ test "the card warns of a daughter who won't flower next spring" {
     (249, "Divide into 150 and 99", true),
     (250, "Divide into 150 and 100", false),
   )
-  game = lifted(Game(1))
-  tab = open_game(
-    json.decode<Game>(json.encode(game).replace(`"weight":250`, "\"weight\":{weight}"))
-  )
+  tab = open_game(with_weight(lifted(Game(1)), large_broken, Weight(weight)))
   tab.click(css("#plot-1"))
   expect tab.is_visible(label)
   expect tab.is_visible("Its daughter would be too light to flower next spring.") == is_warned
@@ -130,15 +128,13 @@ test "the drawings follow the bulb's weight and health" {
 }
 
 // All that the page says of a clean tulip, and of its daughter, who sickens too light to flower.
-fn said_while_hiding(streak: Str) -> List<Text> {
-  var game = lifted(Game(1))
-  game.move(game.divide(3), 7)
+fn said_while_hiding(streak: Streak) -> List<Text> {
+  var game = with_streak(lifted(Game(1)), van_der_eyck, streak)
+  daughter = game.divide(van_der_eyck)
+  game.move(daughter, 7)
   game.wait_for_spring()
-  saved =
-    json.encode(game).replace(`"marbled","vigor":"steady"`, "\"{streak}\",\"vigor\":\"steady\"")
-  game = json.decode<Game>(saved)
-  sick = game.garden.tulip(9).bulb
-  expect sick.is_sick() and not sick.can_flower() and sick.genes.streak.name == streak
+  sick = game.garden.tulip(daughter).bulb
+  expect sick.is_sick() and not sick.can_flower() and sick.genes.streak == streak
 
   tab = open_game(game)
   var said = List<Text>()
@@ -159,7 +155,7 @@ fn said_while_hiding(streak: Str) -> List<Text> {
 
 test "the page says the same, whichever streak a variety is hiding" {
   set_time_limit(120s)
-  expect said_while_hiding("feathered") == said_while_hiding("flamed")
+  expect said_while_hiding(:feathered) == said_while_hiding(:flamed)
 }
 
 fn first_and_third(tab: test_tabs.BrowserTab) -> List<Text> {

@@ -6,7 +6,7 @@ import ../rules/bulb { Bulb }
 import ../rules/collectors { Wish }
 import ../rules/game { Game }
 import ../rules/genes { Genes }
-import ../staging { accepting, holding, luck_for }
+import ../staging { accepting, holding, luck_for, parrot, with_bulb }
 
 with test_tabs
 
@@ -99,10 +99,9 @@ test "a commission that's filled in its due spring costs nothing at the lifting"
 // held.
 fn with_finest_flower(wishes: [(Int, Wish)]) -> Game {
   game = accepting(luck_for(wishes), wishes.map(it => it.0), until: 1628)
-  was = game.garden.tulip(7).bulb
+  was = game.garden.tulip(parrot).bulb
   finest = Genes { ..was.genes, color: :sable, ground: :white, streak: :flamed }
-  staged = Bulb(was.variety, finest, 200, health: :sick(0))
-  json.decode<Game>(json.encode(game).replace(json.encode(was), json.encode(staged)))
+  with_bulb(game, parrot, Bulb(was.variety, finest, 200, health: :sick(0)))
 }
 
 test "a flower that fits two commissions fills the one that's chosen, and that's saved" {
@@ -136,11 +135,11 @@ test "a flower isn't delivered for less than its button says" {
 
 test "three collectors' buttons fit a phone's card" {
   set_time_limit(120s)
-  parrot: Wish = :broken_form(:flamed, :parrot)
+  flamed_parrot: Wish = :broken_form(:flamed, :parrot)
   tab = open_game(with_finest_flower([
-    (1626, parrot),
+    (1626, flamed_parrot),
     (1627, :broken_color(:flamed, :sable)),
-    (1628, parrot),
+    (1628, flamed_parrot),
   ]))
   tab.resize(360, 740)
   tab.click(css("#plot-10"))

@@ -2,9 +2,14 @@
 import json
 import test_tabs { BrowserTab, css }
 import ../helpers { open_game, text_of, turn_season }
+import ../rules/bulb { Weight }
 import ../rules/collectors { Wish }
 import ../rules/game { Game }
-import ../staging { accepting, holding, lifted, luck_for, with_purse }
+import ../rules/genes { Streak }
+import ../staging {
+  accepting, holding, large_broken, lifted, luck_for, van_der_eyck, with_purse, with_streak,
+  with_weight,
+}
 
 with test_tabs
 
@@ -48,8 +53,7 @@ test "a card gives today's price, and looking at it changes nothing" {
 
 test "a daughter is marked only if she's heavy enough to flower" {
   (weight, daughter) = each((250, "wanted Gouda 100 az sick"), (249, "Gouda 99 az sick"))
-  saved = json.encode(lifted(holding(flamed_crimson)))
-  tab = open_game(json.decode<Game>(saved.replace(`"weight":250`, "\"weight\":{weight}")))
+  tab = open_game(with_weight(lifted(holding(flamed_crimson)), large_broken, Weight(weight)))
   tab.click(css("#plot-1"))
   tab.click("Divide into 150 and {weight - 150}")
   expect bed_marks(tab) == gouda_marks and text_of(tab, ".shelf .plot") == daughter
@@ -128,18 +132,16 @@ test "a bulb on the shelf is marked in autumn, and not in spring" {
 }
 
 // All that the page says with the clean van der Eyck chosen, while a flamed violet is wished for.
-fn said_while_hiding(streak: Str) -> Text {
-  saved = json.encode(lifted(holding(:broken_color(:flamed, :violet))))
-  staged = saved.replace(`"marbled","vigor":"steady"`, "\"{streak}\",\"vigor\":\"steady\"")
-  game = json.decode<Game>(staged)
-  expect game.garden.tulip(3).bulb.genes.streak.name == streak
+fn said_while_hiding(streak: Streak) -> Text {
+  game = with_streak(lifted(holding(:broken_color(:flamed, :violet))), van_der_eyck, streak)
+  expect game.garden.tulip(van_der_eyck).bulb.genes.streak == streak
   tab = open_game(game)
   tab.click(css("#plot-4"))
   tab.screen()
 }
 
 test "the page says the same, whether or not a hidden streak is the one that's wished for" {
-  expect said_while_hiding("flamed") == said_while_hiding("feathered")
+  expect said_while_hiding(:flamed) == said_while_hiding(:feathered)
 }
 
 test "a clean lot isn't marked for the streak that it's hiding" {
