@@ -1,7 +1,7 @@
 // The garden that the page opens by itself, when it has no save that it can read.
 import json
 import test_tabs { BrowserTab, css, open_blank_tab, open_tab }
-import ./helpers { start_new_garden, text_of, turn_season }
+import ./helpers { sell_first, start_new_garden, text_of, turn_season }
 import ./rules/game { Game }
 
 with test_tabs
@@ -33,8 +33,7 @@ test "after a refused save, a reload keeps the caller and the notice, and a move
   tab.reload()
   expect caller(tab) == first and tab.has_text(css("#refused"), "couldn't be read")
   expect tab.stored(:unsent, "game") == "damaged"
-  tab.click(css("#plot-0"))
-  tab.click("Sell for ƒ492")
+  sell_first(tab)
   expect caller(tab) == first and tab.count(css("#refused")) == 0
   expect tab.stored(:unsent, "game.unread") == "damaged"
 }

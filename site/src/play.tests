@@ -1,6 +1,6 @@
 import json
 import test_tabs { css, open_tab, wait }
-import ./helpers { open_game, start_new_garden, text_of, turn_season }
+import ./helpers { open_game, save_unheard, sell_first, start_new_garden, text_of, turn_season }
 import ./rules/game { Game }
 import ./rules/journal { Season }
 
@@ -8,8 +8,7 @@ with test_tabs
 
 test "undo takes back a season's moves one by one, but not the turn of the season" {
   tab = open_tab("/")
-  tab.click(css("#plot-0"))
-  tab.click("Sell for ƒ492")
+  sell_first(tab)
   tab.click(css("#plot-1"))
   tab.click("Sell for ƒ328")
   tab.click("Undo")
@@ -21,8 +20,7 @@ test "undo takes back a season's moves one by one, but not the turn of the seaso
 
 test "undo can't erase another tab's move" {
   (first, second) = (open_tab("/"), open_tab("/"))
-  first.click(css("#plot-0"))
-  first.click("Sell for ƒ492")
+  sell_first(first)
   second.click(css("#plot-1"))
   second.click("Sell for ƒ328")
   expect first.is_disabled("Undo") and text_of(first, "#purse") == "ƒ880"
@@ -87,33 +85,6 @@ test "Undo is ended by just the things that How to play warns of" {
   expect tab.is_disabled("Undo") == help.contains(interruption.words)
 }
 
-fn shelve_one(tab: test_tabs.BrowserTab) {
-  turn_season(tab)
-  tab.click(css("#plot-5"))
-  tab.click("Shelve")
-}
-
-test "a bulb isn't left on the shelf without a warning" {
-  tab = open_tab("/")
-  shelve_one(tab)
-  tab.click("Wait for spring")
-  expect tab.is_visible("Leave 1 bulb on the shelf?")
-  tab.click("Go back")
-  expect text_of(tab, ".sky h2") == "Autumn 1623"
-  tab.click("Wait for spring")
-  tab.click("Go on to spring")
-  expect text_of(tab, ".sky h2") == "Spring 1624"
-}
-
-test "two tabs that answer the same warning turn one season between them" {
-  (first, second) = (open_tab("/"), open_tab("/"))
-  shelve_one(first)
-  for tab in [first, second] { tab.click("Wait for spring") }
-  for tab in [first, second] { tab.click("Go on to spring") }
-  wait(1s)
-  expect text_of(first, ".sky h2") == "Spring 1624"
-}
-
 test "each new garden has luck of its own" {
   tab = open_tab("/")
   turn_season(tab)
@@ -127,11 +98,6 @@ test "each new garden has luck of its own" {
   expect baskets.size == 3
 }
 
-fn sell_first(tab: test_tabs.BrowserTab) {
-  tab.click(css("#plot-0"))
-  tab.click("Sell for ƒ492")
-}
-
 test "undo can't bring back a garden that was dug up, in this tab or another" {
   (first, second) = (open_tab("/"), open_tab("/"))
   for digger in [first, second] {
@@ -140,11 +106,6 @@ test "undo can't bring back a garden that was dug up, in this tab or another" {
     start_new_garden(digger)
     expect first.is_disabled("Undo") and text_of(first, "#purse") == "ƒ60"
   }
-}
-
-// Another tab saves a game, and word of it hasn't yet reached this one.
-fn save_unheard(tab: test_tabs.BrowserTab, game: Game) {
-  tab.store(:unsent, "game", json.encode(game), is_heard: false)
 }
 
 test "undo can't erase a new garden that this tab hasn't heard of yet" {

@@ -1,6 +1,6 @@
 // The warning about bulbs that are left on the shelf.
 import test_tabs { BrowserTab, css, open_tab, wait }
-import ./helpers { open_game, text_of, turn_season }
+import ./helpers { open_game, shelve, text_of, turn_season }
 import ./rules/bulb { Bulb, Health, Weight }
 import ./rules/game { Game, from_save }
 import ./rules/varieties { Name }
@@ -9,11 +9,6 @@ import ./staging { lifted, with_shelved }
 with test_tabs
 
 const sickness_sentence = "A sick bulb loses more than 30"
-
-fn shelve(tab: BrowserTab, plot: Int) {
-  tab.click(css("#plot-{plot}"))
-  tab.click("Shelve")
-}
 
 // The bulbs that the open warning says will wither.
 fn named_bulbs(tab: BrowserTab) -> List<Text> {
@@ -27,6 +22,29 @@ fn go_on_and_lift(tab: BrowserTab) {
   tab.click("Go on to spring")
   wait(1s)
   turn_season(tab)
+}
+
+test "a bulb isn't left on the shelf without a warning" {
+  tab = open_tab("/")
+  turn_season(tab)
+  shelve(tab, 5)
+  tab.click("Wait for spring")
+  expect tab.is_visible("Leave 1 bulb on the shelf?")
+  tab.click("Go back")
+  expect text_of(tab, ".sky h2") == "Autumn 1623"
+  tab.click("Wait for spring")
+  tab.click("Go on to spring")
+  expect text_of(tab, ".sky h2") == "Spring 1624"
+}
+
+test "two tabs that answer the same warning turn one season between them" {
+  (first, second) = (open_tab("/"), open_tab("/"))
+  turn_season(first)
+  shelve(first, 5)
+  for tab in [first, second] { tab.click("Wait for spring") }
+  for tab in [first, second] { tab.click("Go on to spring") }
+  wait(1s)
+  expect text_of(first, ".sky h2") == "Spring 1624"
 }
 
 test "the daughter of the broken Gouda isn't left to wither unannounced" {

@@ -1,5 +1,5 @@
 import test_tabs { css, open_tab }
-import ../helpers { open_game, text_of, turn_season }
+import ../helpers { open_game, sell_first, shelve, text_of, turn_season }
 import ../rules/bulb { Weight }
 import ../rules/game { Game }
 import ../rules/genes { Streak }
@@ -35,8 +35,7 @@ test "a sick bulb's cost is given for the year in which it will be paid" {
 
 test "a sale fills the purse, and lowers the price of its likes alone" {
   tab = open_tab("/")
-  tab.click(css("#plot-0"))
-  tab.click("Sell for ƒ492")
+  sell_first(tab)
   expect text_of(tab, "#purse") == "ƒ552" and tab.count(css("#card")) == 0
   expect tab.texts(css(".plot b"))[..4] == ["ƒ328", "ƒ16", "ƒ30", "ƒ22"]
   expect tab.is_disabled("Lease them for ƒ800")
@@ -104,8 +103,7 @@ test "a bulb can be shelved and composted, but not moved in spring" {
 test "a card goes when another tab sells its tulip" {
   (first, second) = (open_tab("/"), open_tab("/"))
   first.click(css("#plot-0"))
-  second.click(css("#plot-0"))
-  second.click("Sell for ƒ492")
+  sell_first(second)
   expect first.count(css("#card")) == 0 and text_of(first, "#purse") == "ƒ552"
 }
 
@@ -234,11 +232,7 @@ test "an empty plot says what it's for, and a second press on a tulip closes its
 test "a shelved bulb can swap only with a planted one" {
   tab = open_tab("/")
   turn_season(tab)
-  for plot in [4, 5] {
-    tab.click(css("#plot-{plot}"))
-    tab.click("Shelve")
-  }
-
+  for plot in [4, 5] { shelve(tab, plot) }
   tab.click(css("#shelved-3"))
   tab.click("Swap…")
   expect tab.count(css(".bed .swappable")) == 7 and tab.count(css(".shelf .swappable")) == 0

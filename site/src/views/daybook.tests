@@ -1,5 +1,5 @@
 import test_tabs { css, open_tab }
-import ../helpers { open_game, text_of, turn_season }
+import ../helpers { open_game, sell_first, text_of, turn_season }
 import ../rules/game { Game }
 import ../rules/gardeners
 import ../staging { idled, lifted, with_purse }
@@ -37,8 +37,7 @@ test "losses are told, and so is the want of a sick line" {
 
 test "the next home is priced against the purse" {
   tab = open_tab("/")
-  tab.click(css("#plot-0"))
-  tab.click("Sell for ƒ492")
+  sell_first(tab)
   expect text_of(tab, "#prospect")
     == "The trade ends after spring 1637. Another ƒ1,448 would buy a cottage by the dunes."
   expect tab.texts(css(".met")) == ["Sell a flower (done)"]

@@ -1,7 +1,7 @@
 // Delivering a flower, from its mark in the bed to its line in the ledger.
 import json
 import test_tabs { BrowserTab, css }
-import ../helpers { open_game, text_of, turn_season }
+import ../helpers { bed_marks, open_game, save_unheard, sell_first, text_of, turn_season }
 import ../rules/bulb { Bulb }
 import ../rules/collectors { Wish }
 import ../rules/game { Game }
@@ -10,11 +10,6 @@ import ../staging { accepting, holding, luck_for, parrot, with_bulb }
 
 with test_tabs
 
-// The plots are counted from 0, as in their ids.
-fn marked_plots(tab: BrowserTab) -> List<Int> {
-  List.filled_by(12, plot => plot).filter(plot => tab.count(css("#plot-{plot} .wanted")) == 1)
-}
-
 fn choices_at(tab: BrowserTab, plot: Int) -> List<Text> {
   tab.click(css("#plot-{plot}"))
   tab.texts(css(".choices button"))
@@ -22,14 +17,14 @@ fn choices_at(tab: BrowserTab, plot: Int) -> List<Text> {
 
 test "a flower that visibly fits is marked, and its delivery counts as a sale" {
   tab = open_game(holding(:broken_color(:flamed, :crimson)))
-  expect marked_plots(tab) == [0, 1]
+  expect bed_marks(tab) == ["0 wanted", "1 wanted"]
   expect choices_at(tab, 5) == ["Sell for ƒ22", "Save seed…"]
   expect choices_at(tab, 0)
     == ["Deliver to Merchant Trip for ƒ1,476", "Sell for ƒ492", "Save seed…"]
   tab.click("Deliver to Merchant Trip for ƒ1,476")
   expect text_of(tab, "#purse") == "ƒ1,536" and tab.count(css(".held, .offer, #plot-0 .tag")) == 0
   expect tab.texts(css(".met")) == ["Sell a flower (done)", "Sell one flower for ƒ1,000 (done)"]
-  expect marked_plots(tab) == [] and choices_at(tab, 1) == ["Sell for ƒ328", "Save seed…"]
+  expect bed_marks(tab) == [] and choices_at(tab, 1) == ["Sell for ƒ328", "Save seed…"]
 
   tab.click("Catalog")
   tab.click(css("#plate-1"))
@@ -38,13 +33,12 @@ test "a flower that visibly fits is marked, and its delivery counts as a sale" {
   tab.click("Garden")
   tab.click("Undo")
   expect text_of(tab, "#purse") == "ƒ60" and text_of(tab, ".held b") == "Merchant Trip"
-  expect marked_plots(tab) == [0, 1]
+  expect bed_marks(tab) == ["0 wanted", "1 wanted"]
 }
 
 test "a sale at market lowers a collector's price, and the ledger names the collector" {
   tab = open_game(holding(:broken_color(:flamed, :crimson)))
-  tab.click(css("#plot-0"))
-  tab.click("Sell for ƒ492")
+  sell_first(tab)
   tab.click(css("#plot-1"))
   tab.click("Deliver to Merchant Trip for ƒ984")
   tab.click("Ledger")
@@ -57,22 +51,22 @@ test "a sale at market lowers a collector's price, and the ledger names the coll
 test "a plain wish takes only a plain flower of its form, that hasn't been left to seed" {
   tab = open_game(holding(:plain(:scarlet, :pointed)))
   delivery = "Deliver to {text_of(tab, ".held b")} for ƒ120"
-  expect marked_plots(tab) == [11]
+  expect bed_marks(tab) == ["11 wanted"]
   expect choices_at(tab, 6) == ["Sell for ƒ225", "Save seed…"]
   expect choices_at(tab, 10) == ["Sell for ƒ22", "Save seed…"]
   expect choices_at(tab, 11) == [delivery, "Sell for ƒ15", "Save seed…"]
   tab.click("Save seed…")
   tab.click("Its own")
-  expect marked_plots(tab) == [] and tab.count(css(".choices button")) == 0
+  expect bed_marks(tab) == [] and tab.count(css(".choices button")) == 0
 }
 
 test "no flower is marked for a caller who hasn't been accepted, and a mark outlasts the lifting" {
   tab = open_game(Game(luck_for([(1623, :plain(:violet, :cup))])))
-  expect marked_plots(tab) == []
+  expect bed_marks(tab) == []
   tab.click("Accept")
-  expect marked_plots(tab) == [4]
+  expect bed_marks(tab) == ["4 wanted"]
   turn_season(tab)
-  expect marked_plots(tab) == [4]
+  expect bed_marks(tab) == ["4 wanted"]
 }
 
 test "a delivery makes room for a fourth caller, that spring or that autumn" {
@@ -127,7 +121,7 @@ test "a flower isn't delivered for less than its button says" {
   tab = open_game(elsewhere)
   tab.click(css("#plot-0"))
   _ = elsewhere.sell(1)
-  tab.store(:unsent, "game", json.encode(elsewhere), is_heard: false)
+  save_unheard(tab, elsewhere)
   tab.click("Deliver to Merchant Trip for ƒ1,476")
   expect tab.stored(:unsent, "game") == json.encode(elsewhere)
   expect choices_at(tab, 0)[0] == "Deliver to Merchant Trip for ƒ984"

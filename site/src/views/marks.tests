@@ -1,7 +1,7 @@
 // Autumn's marks, in the beds, on the shelf and on the pedlar's lots, and what a card says of them.
 import json
 import test_tabs { BrowserTab, css }
-import ../helpers { open_game, text_of, turn_season }
+import ../helpers { bed_marks, open_game, text_of, turn_season }
 import ../rules/bulb { Weight }
 import ../rules/collectors { Wish }
 import ../rules/game { Game }
@@ -14,14 +14,7 @@ import ../staging {
 with test_tabs
 
 const flamed_crimson: Wish = :broken_color(:flamed, :crimson)
-const gouda_marks: List<Text> = ["1 wanted", "2 wanted", "6 wanted if broken"]
-
-// The plots are counted from 1, as a player counts them.
-fn bed_marks(tab: BrowserTab) -> List<Text> {
-  List
-    .filled_by(12, plot => plot)
-    .flat_map(plot => tab.texts(css("#plot-{plot} .wanted")).map(mark => "{plot + 1} {mark}"))
-}
+const gouda_marks: List<Text> = ["0 wanted", "1 wanted", "5 wanted if broken"]
 
 fn buyers_at(tab: BrowserTab, place: Str) -> List<Text> {
   tab.click(css(place))
@@ -64,11 +57,11 @@ test "a plain bulb is wanted though it was left to seed, and whatever its plot's
   if each(false, true) { game.sow(8, 8) }
   tab = open_game(game)
   turn_season(tab)
-  expect bed_marks(tab) == ["12 wanted"]
+  expect bed_marks(tab) == ["11 wanted"]
   expect buyers_at(tab, "#plot-11")
     == ["{text_of(tab, ".held b")} would pay ƒ120 if it stays clean."]
   tab.click(css("#plot-7"))
-  expect bed_marks(tab) == ["8 wanted"] and text_of(tab, "#plot-7 .risk") == "85% risk"
+  expect bed_marks(tab) == ["7 wanted"] and text_of(tab, "#plot-7 .risk") == "85% risk"
 }
 
 test "the marks come with accepting, go with Undo, and outlast a reload" {
@@ -116,7 +109,7 @@ test "a wanted lot hands its mark to the bulb on the shelf" {
 test "spring marks only what can be delivered, and a filled commission marks nothing" {
   tab = open_game(lifted(holding(flamed_crimson)))
   turn_season(tab)
-  expect bed_marks(tab) == ["1 wanted", "2 wanted"]
+  expect bed_marks(tab) == ["0 wanted", "1 wanted"]
   tab.click(css("#plot-0"))
   tab.click(css(".delivery"))
   turn_season(tab)
@@ -164,10 +157,6 @@ test "the help shows both marks, and says which bulbs have none" {
   }
 }
 
-fn are_apart(a: test_tabs.BoundingBox, b: test_tabs.BoundingBox) -> Bool {
-  a.x + a.width <= b.x or b.x + b.width <= a.x or a.y + a.height <= b.y or b.y + b.height <= a.y
-}
-
 test "at any width, each mark stays in its plot, covers no weight or risk, and has its own shape" {
   set_time_limit(120s)
   var game = lifted(holding(flamed_crimson))
@@ -179,7 +168,7 @@ test "at any width, each mark stays in its plot, covers no weight or risk, and h
     for place in ["#plot-1", "#plot-7", "#shelved-9", "#shelved-10"] {
       (plot, mark) = (tab.bounding_box(css(place)), tab.bounding_box(css("{place} .wanted")))
       expect plot.x <= mark.x and mark.x + mark.width <= plot.x + plot.width
-      expect tab.bounding_boxes(css("{place} :is(.tag, .risk)")).all(it => are_apart(it, mark))
+      expect tab.bounding_boxes(css("{place} :is(.tag, .risk)")).all(it => not it.overlaps(mark))
     }
 
     expect tab.bounding_box(css("#plot-7 .wanted")).width

@@ -1,5 +1,5 @@
 import test_tabs { css }
-import ../helpers { open_game, text_of, turn_season }
+import ../helpers { open_game, sell_first, text_of, turn_season }
 import ../rules/game { Game }
 import ../staging { lifted }
 
@@ -36,7 +36,7 @@ test "a gardener with nothing left is given one bulb" {
 
 test "a bought variety's plate says that it came from the pedlar" {
   tab = open_game(Game(1))
-  for target in [css("#plot-0"), "Sell for ƒ492"] { tab.click(target) }
+  sell_first(tab)
   turn_season(tab)
   for target in [css(".lot:nth-child(3) button"), css("#shelved-9"), css("#plot-0")] {
     tab.click(target)

@@ -1,5 +1,5 @@
 import test_tabs { css, open_tab }
-import ../helpers { open_game, text_of, turn_season }
+import ../helpers { open_game, shelve, text_of, turn_season }
 import ../rules/game { Game }
 import ../staging { idled }
 
@@ -21,8 +21,7 @@ test "seed is sown, grows for three years, and flowers plain though its mother w
   expect tab.texts(css(".trays li")) == ["empty", "empty", "empty"]
   expect tab.texts(css(".shelf .plot"))
     == ["? Bolwerk 120 az", "? Coornhart 120 az", "? Pottebacker 120 az"]
-  tab.click(css("#plot-11"))
-  tab.click("Shelve")
+  shelve(tab, 11)
   tab.click(css("#shelved-9"))
   expect tab.is_visible("Nobody has seen its flower yet")
     and tab.count(css("#price, #card .flower")) == 0
