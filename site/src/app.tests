@@ -107,15 +107,6 @@ test "in any window and with any purse, all of the masthead shows, and no part c
   }
 }
 
-test "a damaged save gives a new garden" {
-  tab = open_tab("/")
-  turn_season(tab)
-  saved = tab.stored(:unsent, "game") else panic("the game wasn't saved")
-  tab.store(:unsent, "game", saved.replace(`"plot":1,`, `"plot":0,`))
-  tab.reload()
-  expect text_of(tab, ".sky h2") == "Spring 1623"
-}
-
 test "random clicking breaks nothing" {
   set_time_limit(180s)
   open_tab("/").run_random_steps(80)

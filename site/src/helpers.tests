@@ -1,7 +1,7 @@
 // The steps and questions that page tests share. The games that they open are in staging.tests.
 // Every test counts the plots from 0, as their ids do, so `#plot-0` is the player's plot 1.
 import json
-import test_tabs { BrowserTab, css, open_tab, wait }
+import test_tabs { BrowserTab, css, open_blank_tab, open_tab, wait }
 import ./rules/game { Game }
 
 // Windows from the narrowest phone up, with some on each side of where the styles change.
@@ -18,6 +18,14 @@ pub fn text_of(tab: BrowserTab, selector: Str) -> Text {
 pub fn open_game(game: Game) -> BrowserTab {
   tab = open_tab("/")
   tab.store(:unsent, "game", json.encode(game))
+  tab
+}
+
+// Earlier versions of the page kept their save in another area.
+pub fn open_after_upgrade(saved: Str) -> BrowserTab {
+  tab = open_blank_tab()
+  tab.store(:local, "game", saved)
+  tab.visit("/")
   tab
 }
 
@@ -54,3 +62,6 @@ pub fn bed_marks(tab: BrowserTab) -> List<Text> {
     .filled_by(12, plot => plot)
     .flat_map(plot => tab.texts(css("#plot-{plot} .wanted")).map(mark => "{plot} {mark}"))
 }
+
+// The terms of the collector who is waiting for an answer.
+pub fn caller(tab: BrowserTab) -> Text { text_of(tab, ".offer .terms") }

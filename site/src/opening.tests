@@ -1,12 +1,11 @@
-// The garden that the page opens by itself, when it has no save that it can read.
+// Which garden the page opens. Saves that it refuses are in damaged_saves.tests.
 import json
 import test_tabs { BrowserTab, css, open_blank_tab, open_tab }
-import ./helpers { sell_first, start_new_garden, text_of, turn_season }
-import ./rules/game { Game }
+import ./helpers { caller, open_after_upgrade, start_new_garden, text_of, turn_season }
+import ./rules/game { Game, from_save }
+import ./staging { busy_game }
 
 with test_tabs
-
-fn caller(tab: BrowserTab) -> Text { text_of(tab, ".offer .terms") }
 
 test "the first caller is the same after a reload, and in a second tab" {
   tab = open_tab("/")
@@ -23,32 +22,6 @@ test "the first caller is the same after a reload, and in a second tab" {
   expect caller(open_tab("/", browser: "another")) != first
   start_new_garden(tab)
   expect caller(tab) != first and caller(second) == caller(tab)
-}
-
-test "after a refused save, a reload keeps the caller and the notice, and a move keeps the text" {
-  tab = open_tab("/")
-  tab.store(:unsent, "game", "damaged")
-  tab.reload()
-  first = caller(tab)
-  tab.reload()
-  expect caller(tab) == first and tab.has_text(css("#refused"), "couldn't be read")
-  expect tab.stored(:unsent, "game") == "damaged"
-  sell_first(tab)
-  expect caller(tab) == first and tab.count(css("#refused")) == 0
-  expect tab.stored(:unsent, "game.unread") == "damaged"
-}
-
-test "a garden that was played or dug up doesn't come back in place of a refused save" {
-  tab = open_tab("/")
-  var callers = Set.of([caller(tab)])
-  for _ in 0..2 {
-    if each(false, true) { start_new_garden(tab) } else { turn_season(tab) }
-    tab.store(:unsent, "game", "damaged")
-    tab.reload()
-    callers.add(caller(tab))
-  }
-
-  expect callers.size == 3
 }
 
 test "a first move that couldn't be saved leaves the first caller for the reload" {
@@ -89,24 +62,56 @@ test "a stored luck that can't be read is replaced, once" {
   expect caller(tab) == first and tab.count(css("#refused")) == 0
 }
 
-test "an older version's game gives way as soon as a newer save is refused" {
-  tab = open_blank_tab()
-  tab.store(:local, "game", json.encode(Game(1)))
-  tab.visit("/")
-  tab.store(:unsent, "game", "damaged")
-  first = caller(tab)
+// The page saved this after a commission was accepted, a pod was sown and a bulb was shelved.
+const with_commissions: Str = embed "with_commissions.json"
+const first_terms = "Mistress Visscher 3× market · due 1627 A marbled pointed tulip of any color"
+
+test "a garden that's been saved opens with its commission, tray, shelf and lots" {
+  tab = open_tab("/")
+  tab.store(:unsent, "game", with_commissions)
   tab.reload()
-  expect caller(tab) == first
+  expect text_of(tab, ".held") == first_terms and text_of(tab, ".shelf .plot") == "Gouda 280 az"
+  expect tab.texts(css(".trays li")) == ["Gouda × Catelijn flowers 1626", "empty", "empty"]
+  expect tab.texts(css(".lot")) == [
+    "Plain scarlet with a white base, pointed petals Clean, 160 azen Buy ƒ210",
+    "Plain violet with a yellow base, cupped petals Clean, 150 azen Buy ƒ220",
+    "Flamed scarlet on white, cupped petals Sick, 140 azen Buy ƒ369",
+  ]
 }
 
-test "a move in a tab that's still open rescues a garden whose save has been damaged" {
+test "a garden with no move yet opens with the caller that its stored luck brings" {
   tab = open_tab("/")
-  turn_season(tab)
-  tab.store(:unsent, "game", "damaged")
+  tab.store(:unsent, "opening_luck", "1", is_heard: false)
+  tab.reload()
+  expect caller(tab) == "Madam Olycan 3× market · due 1627 A feathered rose of any form"
+}
+
+test "an earlier version's game is carried on, and never takes a newer save's place" {
+  saved = json.encode(busy_game())
+  tab = open_after_upgrade(saved)
+  expect text_of(tab, ".sky h2") == "Spring 1626" and tab.count(css("#refused")) == 0
   turn_season(tab)
   tab.reload()
-  expect text_of(tab, ".sky h2") == "Spring 1624"
-    and tab.stored(:unsent, "game.unread") == "damaged"
+  expect text_of(tab, ".sky h2") == "Autumn 1626" and tab.stored(:local, "game") == saved
+}
+
+// The busy game, as it was saved by the last version that had no commissions.
+const before_commissions: Str = embed "before_commissions.json"
+
+test "a garden from before commissions opens as it was, and the same moves still lead to it" {
+  expect from_save(before_commissions) == busy_game()
+}
+
+test "a garden from before commissions meets its present year's caller" {
+  tab = open_tab("/")
+  tab.store(:unsent, "game", before_commissions)
+  tab.reload()
+  expect text_of(tab, ".sky h2") == "Spring 1626" and tab.count(css("#refused, .held")) == 0
+  expect tab.has_text(css(".news"), "Widow Six has called")
+  tab.click("Accept")
+  tab.reload()
+  expect text_of(tab, ".held")
+    == "Widow Six 3× market · due 1630 A flamed cupped tulip of any color"
 }
 
 type OlderSave = absent | sound | damaged

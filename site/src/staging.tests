@@ -52,6 +52,22 @@ pub fn accepting(luck: Int, years: [Int], until: Int) -> Game {
 // The first spring, with a commission held for this wish.
 pub fn holding(wish: Wish) -> Game { accepting(luck_for([(1623, wish)]), [1623], until: 1623) }
 
+// The spring of 1626, with something of each kind that a save can hold.
+pub fn busy_game() -> Game {
+  var game = Game(1)
+  game.sow(large_broken, parrot)
+  _ = game.sell(small_broken)
+  game.lift()
+  game.buy(2)
+  game.move(game.divide(4), 7)
+  game = lifted(idled(game, until: 1625))
+  game.move(11, 8)
+  game.wait_for_spring()
+  game.sow(3, 4)
+  _ = game.sell(2)
+  game
+}
+
 // No move could make the games below, so they're written as saves and read back, which checks them.
 fn with_field<T: Json>(game: Game, name: Str, value: T) -> Game {
   var saved = json.parse(json.encode(game)).tree()
