@@ -3,9 +3,9 @@ import icons { Icon }
 import widgets/dialog
 import widgets/tabs
 import widgets/toasts
-import ./opening
 import ./paint/tulip as tulip_paint
 import ./play
+import ./saving
 import ./views/album
 import ./views/beds
 import ./views/card
@@ -23,10 +23,10 @@ claim before play.start_over(_) { dialog.confirm(title: "Start a new garden?") r
 
 // One function writes the save, so its claims hold for every move, for Undo and for starting over.
 // The other is proved to leave the save alone.
-claim never uses Storage.set except [play.save, opening.store_luck]
+claim never uses Storage.set except [saving.save, saving.store_luck]
 
 // Only Undo and starting over put another game in this one's place. All else is a move.
-claim never uses play.save except [play.attempt, play.take_back, play.start_over]
+claim never uses saving.save except [play.attempt, play.take_back, play.start_over]
 
 table Room | label: Str {
   garden   | "Garden"
@@ -59,7 +59,7 @@ view Page() {
       </button>
     </header>
     <main>
-      if play.is_save_refused {
+      if saving.is_refused {
         <p id="refused" class="alert warning" role="alert">
           "Your saved garden couldn't be read, so this is a new one. "
           "The old save stays in this browser, in case it can be mended."

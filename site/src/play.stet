@@ -1,10 +1,8 @@
 // The game that's being played, which is saved in the browser. Views read it, and change it only
 // through the functions here.
-import storage
 import extra/undo
 import widgets/dialog
 import widgets/toasts
-import ./opening
 import ./rules/beds { Plot }
 import ./rules/choices
 import ./rules/collectors { Call }
@@ -12,37 +10,13 @@ import ./rules/game { Game }
 import ./rules/garden { Tulip }
 import ./rules/refusal { Refusal }
 import ./rules/varieties { Name }
+import ./saving
 import ./words
 
-// Earlier versions saved in :local, where a crash can undo a minute's play. A game from there is
-// carried on if this version has saved none. It's never written, so it's still there for a
-// rollback.
-fn read_older_save() -> Text? {
-  if Storage.get(:unsent, "game") is none { Storage.get(:local, "game") } else { none }
-}
-
-var older_save = read_older_save()
-
-// An open tab has to show the game that a reload would.
-live other_tabs = storage.watch("game", on.outside_change: @older_save = read_older_save())
-
-live older_game: Game? = if @older_save is some(text) { game.from_save(text) } else { none }
+pub live current = saving.current
 
 // Undo isn't saved, and never reaches over the turn of a season or another tab's move.
 var history = undo.History<Game>.new()
-
-live saved = storage.slot(
-  "game",
-  @older_game else Game(opening.luck),
-  from_text: game.from_save,
-  area: :unsent,
-  on.outside_change: catch_up(),
-)
-
-pub live current = @saved.value
-
-pub live is_save_refused =
-  @saved.is_unreadable or (@saved.found is none and @older_save is not none and @older_game is none)
 
 pub live can_undo = @history.can_undo()
 pub live is_spring = @current.season == :spring
@@ -64,27 +38,22 @@ pub fn choose(id: Int?) { (@chosen, @is_swapping) = (id, false) }
 pub fn toggle_swapping() { @is_swapping = not @is_swapping }
 
 // Another tab has saved. In its game, the chosen id may be some other tulip's.
-fn catch_up() {
+pub fn catch_up() {
   @history.clear()
   choose(none)
 }
 
 // Changes the game that the player saw, or says why that can't be done and returns none.
-fn save<R: Owned>(seen: Game, change: pure fn(edit Game) -> R fails Refusal) -> R? {
-  outcome = @saved.change((edit it) => choices.carry_out(edit it, seen, change)) catch refusal {
+fn change<R: Owned>(seen: Game, make_change: pure fn(edit Game) -> R fails Refusal) -> R? {
+  saving.save(seen, make_change) catch refusal {
     toasts.show(refusal.message, kind: :warning)
     return none
   }
-
-  // A move that changes nothing leaves a refused save in place, so the garden still needs its luck.
-  is_saved = not @saved.has_failed and not @saved.is_unreadable
-  if is_saved and seen.has_luck(opening.luck) { opening.renew_luck() }
-  outcome
 }
 
 // Makes a move, and keeps the game from before it for Undo.
 fn attempt<R: Owned>(take seen: Game, move: pure fn(edit Game) -> R fails Refusal) -> R? {
-  outcome = try save(seen, (edit it) => choices.make_move(edit it, move))
+  outcome = try change(seen, (edit it) => choices.make_move(edit it, move))
   @history.record(seen)
   outcome
 }
@@ -92,7 +61,7 @@ fn attempt<R: Owned>(take seen: Game, move: pure fn(edit Game) -> R fails Refusa
 pub fn take_back() {
   seen = copy @current
   var earlier = copy seen
-  if @history.undo(edit earlier) { _ = save(seen, it => it = copy earlier) }
+  if @history.undo(edit earlier) { _ = change(seen, it => it = copy earlier) }
 
   // The id of a bulb that's been taken back will be given to another.
   choose(none)
@@ -211,8 +180,8 @@ pub fn start_over(seen: Game) {
   // Otherwise Undo would replace the new garden with the one that was dug up.
   claim undo.History.clear called
 
-  fresh = Game(opening.fresh_luck())
-  _ = save(seen, it => it = copy fresh)
+  fresh = Game(saving.fresh_luck())
+  _ = change(seen, it => it = copy fresh)
   @history.clear()
   choose(none)
   dismiss_reckoning()

@@ -2,7 +2,7 @@
 import json
 import test_tabs { BrowserTab, css, open_blank_tab, open_tab }
 import ./helpers { caller, open_after_upgrade, start_new_garden, text_of, turn_season }
-import ./rules/game { Game, from_save }
+import ./rules/game { from_save }
 import ./staging { busy_game }
 
 with test_tabs
@@ -49,13 +49,13 @@ test "a first move that changes nothing leaves the caller as it was" {
 
 test "two tabs that draw their luck at the same moment come to show one garden" {
   (first, second) = (open_tab("/"), open_tab("/"))
-  first.store(:unsent, key, "1")
+  first.store(:unsent, luck_key, "1")
   for tab in [first, second] { expect text_of(tab, ".offer b") == "Madam Olycan" }
 }
 
 test "a stored luck that can't be read is replaced, once" {
   tab = open_tab("/")
-  tab.store(:unsent, key, "damaged", is_heard: false)
+  tab.store(:unsent, luck_key, "damaged", is_heard: false)
   tab.reload()
   first = caller(tab)
   tab.reload()
@@ -114,7 +114,7 @@ test "a garden from before commissions meets its present year's caller" {
     == "Widow Six 3× market · due 1630 A flamed cupped tulip of any color"
 }
 
-type OlderSave = absent | sound | damaged
+type OlderText = absent | sound | damaged
 type Step = reload | new_tab | turn_season | start_over | damage_save | remove_save
 type Steps = List<Step> where it.size <= 5
 
@@ -122,7 +122,7 @@ type Steps = List<Step> where it.size <= 5
 fn garden_in(tab: BrowserTab) -> Text { text_of(tab, "main") }
 
 test "however the browser's storage got as it is, opening the page changes no garden" (
-  older: OlderSave,
+  older: OlderText,
   steps: Steps,
 ) {
   set_time_limit(120s)
