@@ -6,6 +6,7 @@ import widgets/toasts
 import ./paint/tulip as tulip_paint
 import ./play
 import ./saving
+import ./selection
 import ./views/album
 import ./views/beds
 import ./views/card
@@ -96,7 +97,7 @@ view Garden() {
     </div>
     <div class="indoors" style.--commission-rows={commissions.row_count}>
       <commissions.Board/>
-      if play.chosen is some(id) and play.chosen_tulip is some(tulip) {
+      if selection.id is some(id) and selection.tulip is some(tulip) {
         <card.Card key={id} id={id} tulip={tulip}/>
       } else {
         <daybook.Daybook/>

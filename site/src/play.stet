@@ -7,10 +7,10 @@ import ./rules/beds { Plot }
 import ./rules/choices
 import ./rules/collectors { Call }
 import ./rules/game { Game }
-import ./rules/garden { Tulip }
 import ./rules/refusal { Refusal }
 import ./rules/varieties { Name }
 import ./saving
+import ./selection
 import ./words
 
 pub live current = saving.current
@@ -21,26 +21,10 @@ var history = undo.History<Game>.new()
 pub live can_undo = @history.can_undo()
 pub live is_spring = @current.season == :spring
 
-// The id of the tulip that the player has picked out.
-pub var chosen: Int? = none
-
-pub live chosen_tulip: Tulip? = if @chosen is some(id) {
-  @current.garden.tulips.get(id)
-} else {
-  none
-}
-
-// Whether the next bulb that's pressed will change places with the chosen one.
-pub var is_swapping = false
-
-pub fn choose(id: Int?) { (@chosen, @is_swapping) = (id, false) }
-
-pub fn toggle_swapping() { @is_swapping = not @is_swapping }
-
 // Another tab has saved. In its game, the chosen id may be some other tulip's.
 pub fn catch_up() {
   @history.clear()
-  choose(none)
+  selection.clear()
 }
 
 // Changes the game that the player saw, or says why that can't be done and returns none.
@@ -64,7 +48,7 @@ pub fn take_back() {
   if @history.undo(edit earlier) { _ = change(seen, it => it = copy earlier) }
 
   // The id of a bulb that's been taken back will be given to another.
-  choose(none)
+  selection.clear()
 }
 
 pub var is_reckoning = false
@@ -82,7 +66,7 @@ pub action turn_season() {
   turned = attempt(seen, it => if it.season == :spring { it.lift() } else { it.wait_for_spring() })
   if turned is none { return }
   @history.clear()
-  choose(none)
+  selection.clear()
   @is_reckoning = not @is_spring and @current.year == game.last_year
   await sleep(700ms)
 }
@@ -114,36 +98,32 @@ fn is_done_planting() -> Bool {
 
 pub fn sell(id: Int) {
   price = attempt(@current, it => it.sell(id)) else return
-  choose(none)
+  selection.clear()
   toasts.show("Sold for {words.money(price)}.", kind: :success, duration: 2s)
 }
 
 pub fn deliver(id: Int, call: Call) {
   price = attempt(@current, it => it.deliver(id, call)) else return
-  choose(none)
+  selection.clear()
   toasts.show("{call.collector.label} paid {words.money(price)}.", kind: :success, duration: 2s)
 }
 
 pub fn sow(mother: Int, father: Int) { _ = attempt(@current, it => it.sow(mother, father)) }
 
 // The daughter is left in hand, ready to plant.
-pub fn divide(id: Int) { choose(attempt(@current, it => it.divide(id)) else return) }
-
-pub fn move(id: Int, to: Plot?) {
-  if attempt(@current, it => it.move(id, to)) is not none { choose(none) }
+pub fn divide(id: Int) {
+  selection.choose(attempt(@current, it => it.divide(id)) else return)
 }
 
-// Two bulbs on the shelf have no places to change.
-pub fn can_swap_with(other: Int) -> Bool {
-  chosen_one = @chosen_tulip else return false
-  @is_swapping and @current.garden.tulips.get(other)?.plot != chosen_one.plot
+pub fn move(id: Int, to: Plot?) {
+  if attempt(@current, it => it.move(id, to)) is not none { selection.clear() }
 }
 
 pub fn swap_with(other: Int) {
-  id = @chosen else return
+  id = selection.id else return
   match @current.garden.tulips.get(other)?.plot {
     some(plot) => move(id, plot)
-    none => move(other, @chosen_tulip?.plot)
+    none => move(other, selection.tulip?.plot)
   }
 }
 
@@ -183,6 +163,6 @@ pub fn start_over(seen: Game) {
   fresh = Game(saving.fresh_luck())
   _ = change(seen, it => it = copy fresh)
   @history.clear()
-  choose(none)
+  selection.clear()
   dismiss_reckoning()
 }

@@ -10,6 +10,7 @@ import ../rules/beds { Bed, Plot }
 import ../rules/game
 import ../rules/garden { Tulip }
 import ../rules/wanted
+import ../selection
 import ../words
 import ./card
 import ./carrying
@@ -74,12 +75,12 @@ view PlotButton(plot: Plot) {
   live tulip = if @occupant is some(id) { play.current.garden.tulips.get(id) } else { none }
   live risk = play.current.garden.risk(plot)
   live is_at_risk = not play.is_spring and @risk > 0 and @tulip?.bulb.is_sick() != true
-  live is_inviting = @occupant is none and play.chosen_tulip is not none and not play.is_spring
+  live is_inviting = @occupant is none and selection.tulip is not none and not play.is_spring
 
   fn press() {
     if @occupant is some(id) {
       card.press(id)
-    } else if play.chosen is some(id) and play.chosen_tulip is not none {
+    } else if selection.id is some(id) and selection.tulip is not none {
       play.move(id, plot)
     } else {
       toasts.show("This plot is empty. In autumn, choose a bulb and then a plot to plant it in.")
@@ -91,7 +92,7 @@ view PlotButton(plot: Plot) {
     class="plain plot"
     style.--along={plot % beds.plots_per_bed}
     class.at-risk={@is_at_risk}
-    aria-pressed={@occupant is not none and @occupant == play.chosen}
+    aria-pressed={@occupant is not none and @occupant == selection.id}
     class.aimed={carrying.aim == :plot(plot)}
     on.click={press()}
     on.pointerdown={if @occupant is some(id) { carrying.press(id, event) }}
@@ -126,7 +127,7 @@ pub view Shelf() {
           <button
             id="shelved-{id}"
             class="plain plot"
-            aria-pressed={play.chosen == id}
+            aria-pressed={selection.id == id}
             on.click={card.press(id)}
             on.pointerdown={carrying.press(id, event)}
           >
@@ -182,7 +183,7 @@ view Lifted(id: Int, tulip: Tulip) {
     <b>"{tulip.bulb.weight} az"</b>
     if tulip.bulb.is_sick() { <span class="sr-only">"sick"</span> }
   </span>
-  if play.can_swap_with(id) {
+  if selection.can_swap_with(id) {
     <span class="swappable"><span class="sr-only">"Swap with this"</span></span>
   }
 }

@@ -7,32 +7,33 @@ import ../rules/bulb { Bulb }
 import ../rules/garden { Tulip }
 import ../rules/genes { Look, Streak }
 import ../rules/wanted { Buyer }
+import ../selection
 import ../words
 import ./naming
 import ./seeds
 
 // A tulip has been pressed, in its plot or on the shelf.
 pub fn press(id: Int) {
-  if play.chosen == id { return close() }
-  if play.can_swap_with(id) {
+  if selection.id == id { return close() }
+  if selection.can_swap_with(id) {
     // A bulb that leaves the shelf takes its button with it, so the keyboard follows it.
     if play.current.garden.tulips.get(id)?.plot is none { return_focus() }
     return play.swap_with(id)
   }
 
-  play.choose(id)
+  selection.choose(id)
   Window.focus("card")
 }
 
 pub fn close() {
   return_focus()
-  play.choose(none)
+  selection.clear()
 }
 
 // Puts the keyboard back on the chosen tulip's place, before its card goes.
 fn return_focus() {
-  id = play.chosen else return
-  Window.focus(if play.chosen_tulip?.plot is some(plot) { "plot-{plot}" } else { "shelved-{id}" })
+  id = selection.id else return
+  Window.focus(if selection.tulip?.plot is some(plot) { "plot-{plot}" } else { "shelved-{id}" })
 }
 
 pub view Card(id: Int, tulip: Tulip) {
@@ -217,7 +218,7 @@ view AutumnChoices(id: Int, tulip: Tulip) {
   live is_daughter_light = tulip.bulb.can_divide() and not tulip.bulb.daughter_can_flower()
 
   <p id="placing" class="aside" aria-live="polite">
-    if play.is_swapping {
+    if selection.is_swapping {
       "Now choose the bulb to change places with."
     } else {
       "Choose an empty plot to plant it there."
@@ -241,10 +242,10 @@ view AutumnChoices(id: Int, tulip: Tulip) {
     }
   </button>
   <button
-    aria-pressed={play.is_swapping}
+    aria-pressed={selection.is_swapping}
     on.click={
-      play.toggle_swapping()
-      if play.is_swapping { return_focus() }
+      selection.toggle_swapping()
+      if selection.is_swapping { return_focus() }
     }
   >
     "Swap…"

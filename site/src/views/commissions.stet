@@ -5,6 +5,7 @@ import ../play
 import ../rules/collectors { Call }
 import ../rules/commissions { full_forfeit, most_held }
 import ../rules/genes { Look }
+import ../selection
 import ../words
 
 live held = play.current.commissions.held()
@@ -36,7 +37,7 @@ pub view CallerNotice() {
       class="small"
       on.click={
         // A tulip's card would lie over the offer.
-        play.choose(none)
+        selection.clear()
         Window.scroll_to("commissions")
         Window.focus("commissions")
       }

@@ -5,6 +5,7 @@ import ../paint/tulip as tulip_paint
 import ../play
 import ../rules/ambitions { Ambition }
 import ../rules/game
+import ../selection
 import ../words
 import ./pedlar
 
@@ -27,7 +28,7 @@ pub view FirstStep() {
       <button
         class="link"
         on.click={
-          play.choose(none)
+          selection.clear()
           Window.focus("letter")
         }
       >
