@@ -1,8 +1,8 @@
 // The game that's being played, which is saved in the browser. Views read it, and change it only
 // through the functions here.
 import extra/undo
-import widgets/dialog
 import widgets/toasts
+import ./questions
 import ./rules/beds { Plot }
 import ./rules/choices
 import ./rules/collectors { Call }
@@ -60,7 +60,12 @@ pub action turn_season() {
   skip if running
 
   seen = copy @current
-  is_ready = if @is_spring { await is_done_delivering() } else { await is_done_planting() }
+  is_ready = if @is_spring {
+    await questions.ask_before_lifting(seen)
+  } else {
+    await questions.ask_before_spring(seen)
+  }
+
   if not is_ready { return }
 
   turned = attempt(seen, it => if it.season == :spring { it.lift() } else { it.wait_for_spring() })
@@ -69,31 +74,6 @@ pub action turn_season() {
   selection.clear()
   @is_reckoning = not @is_spring and @current.year == game.last_year
   await sleep(700ms)
-}
-
-fn is_done_delivering() -> Bool {
-  due = @current.commissions.due_in(@current.year)
-  if due.is_empty() { return true }
-  waiting = due.map(call => "{call.collector.label} is still waiting for {words.wish(call.wish)}.")
-  loss = @current.forfeit_due()
-  await dialog.confirm(
-    "Forfeit {words.money(loss)}?",
-    detail: "{waiting.join(" ")} Lifting ends {if due.size == 1 { "that commission" } else { "those commissions" }}, and leaves {words.money(@current.purse() - loss)} in your purse.",
-    accept: "Lift and forfeit",
-    decline: "Go back",
-    is_destructive: true,
-  )
-}
-
-fn is_done_planting() -> Bool {
-  waiting = @current.garden.shelf().size
-  if waiting == 0 { return true }
-  await dialog.confirm(
-    "Leave {waiting.with_noun("bulb", "bulbs")} on the shelf?",
-    detail: words.shelf_warning(@current),
-    accept: "Go on to spring",
-    decline: "Go back",
-  )
 }
 
 pub fn sell(id: Int) {
@@ -145,15 +125,7 @@ pub action ask_to_start_over() {
   skip if running
 
   seen = copy @current
-  is_sure = await dialog.confirm(
-    "Start a new garden?",
-    detail: "This garden, its catalog and its ledger will be gone for good.",
-    accept: "Dig it all up",
-    decline: "Keep this one",
-    is_destructive: true,
-  )
-
-  if is_sure { start_over(seen) }
+  if await questions.ask_before_starting_over() { start_over(seen) }
 }
 
 pub fn start_over(seen: Game) {

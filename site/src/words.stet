@@ -3,7 +3,6 @@ import ./rules/bulb { Bulb }
 import ./rules/collectors { Wish }
 import ./rules/game { Game }
 import ./rules/genes { Form, Look }
-import ./rules/shelf
 
 pub fn money(guilders: Int) -> Text { "ƒ{guilders.with_commas()}" }
 
@@ -66,36 +65,4 @@ pub fn demand(game: Game, look: Look) -> Text {
     0 => "{offer}. You've sold none like it."
     sold => "{offer}, since you've sold {sold} like it."
   }
-}
-
-// What a year on the shelf will do to the bulbs that are there.
-pub fn shelf_warning(game: Game) -> Text {
-  var warning = ""
-  doomed = shelf.doomed(game.garden)
-  if not doomed.is_empty() {
-    these = if doomed.size == 1 { "This bulb" } else { "These {doomed.size} bulbs" }
-    lines = doomed.map((id, tulip) => "• {point_out(game, id, tulip.bulb)}\n")
-    warning.add("{these} will wither at the next lifting:\n{lines.join("")}\n")
-  }
-
-  loss = bulb.drying_loss
-  warning.add("A bulb that isn't planted won't flower, and loses {loss} azen as it dries.")
-  if shelf.has_sick_survivor(game.garden) {
-    warning.add(" A sick bulb loses more than {loss}, since the sickness takes its toll too.")
-  }
-
-  warning
-}
-
-// What the shelf shows of a bulb, and its place there if another shows the same.
-fn point_out(game: Game, id: Int, bulb: Bulb) -> Text {
-  shelved = game.garden.shelf()
-  label = shelf_label(game, bulb)
-  if shelved.count((_, other) => shelf_label(game, other.bulb) == label) == 1 { return label }
-  place = shelved.keys().find(id) else panic("the bulb isn't on the shelf")
-  "{label} (no. {place + 1} on the shelf)"
-}
-
-fn shelf_label(game: Game, bulb: Bulb) -> Text {
-  "{game.varieties[bulb.variety].name} of {bulb.weight} azen{if bulb.is_sick() { ", sick" } else { "" }}"
 }
