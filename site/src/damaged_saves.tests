@@ -4,7 +4,8 @@ import test_tabs { css, open_tab }
 import ./helpers {
   caller, open_after_upgrade, open_game, sell_first, start_new_garden, text_of, turn_season,
 }
-import ./rules/game { Game, from_save }
+import ./rules/game { Game }
+import ./rules/saves { from_save }
 import ./staging { accepting, busy_game, luck_for }
 
 const digits = ascii_set("0123456789")

@@ -11,6 +11,7 @@ import ./play
 import ./rules/choices
 import ./rules/game { Game }
 import ./rules/refusal { Refusal }
+import ./rules/saves
 
 const game_key = "game"
 const luck_key = "opening_luck"
@@ -27,7 +28,7 @@ var opening_luck = stored_luck() else fresh_luck()
 live slot = storage.slot(
   game_key,
   if @older_save is :readable(older_game) { older_game } else { Game(@opening_luck) },
-  from_text: game.from_save,
+  from_text: saves.from_save,
   area: :unsent,
   on.outside_change: play.catch_up(),
 )
@@ -50,7 +51,7 @@ live watching_game = storage.watch(game_key, on.outside_change: @older_save = re
 fn read_older_save() -> OlderSave {
   if Storage.get(:unsent, game_key) is not none { return :absent }
   text = Storage.get(:local, game_key) else return :absent
-  :readable(game.from_save(text) else return :refused)
+  :readable(saves.from_save(text) else return :refused)
 }
 
 live watching_luck = storage.watch(luck_key, on.outside_change: agree_on_luck())

@@ -2,7 +2,7 @@
 import json
 import test_tabs { BrowserTab, css, open_blank_tab, open_tab }
 import ./helpers { caller, open_after_upgrade, start_new_garden, text_of, turn_season }
-import ./rules/game { from_save }
+import ./rules/saves { from_save }
 import ./staging { busy_game }
 
 with test_tabs

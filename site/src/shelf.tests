@@ -2,7 +2,8 @@
 import test_tabs { BrowserTab, css, open_tab, wait }
 import ./helpers { open_game, shelve, text_of, turn_season }
 import ./rules/bulb { Bulb, Health, Weight }
-import ./rules/game { Game, from_save }
+import ./rules/game { Game }
+import ./rules/saves { from_save }
 import ./rules/varieties { Name }
 import ./staging { lifted, with_shelved }
 

@@ -1,8 +1,8 @@
 // Games for tests to start from.
 import json { Json }
 import ./rules/bulb { Bulb, Weight }
-import ./rules/collectors { Wish }
-import ./rules/game { Game, call_in }
+import ./rules/collectors { Wish, call_in }
+import ./rules/game { Game }
 import ./rules/garden
 import ./rules/genes { Form, Genes, Look, Streak }
 import ./rules/varieties { Name }

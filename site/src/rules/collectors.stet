@@ -2,6 +2,7 @@
 // a call can't depend on what's grown in it.
 import json { Json }
 import random { Rng }
+import ./dice { dice_for }
 import ./game { first_year, last_year }
 import ./genes { Color, Form, Look, Streak }
 
@@ -89,8 +90,18 @@ pub fn Call.due(self) -> Int {
   min(@year + years_to_deliver, last_year)
 }
 
+// Who calls in the given year on a garden with this luck.
+pub fn call_in(luck: Int, year: Int) -> Call? {
+  claim (result is not none) == (1623 <= year <= 1636)
+  claim result is none or result?.year == year
+
+  call_year = try CallYear.of(year)
+  var dice = dice_for(luck, year, :callers)
+  draw_call(luck, call_year, edit dice)
+}
+
 // The collectors come in turn, from a place in the list that the garden's luck picks.
-pub fn call(luck: Int, year: CallYear, edit dice: Rng) -> Call {
+fn draw_call(luck: Int, year: CallYear, edit dice: Rng) -> Call {
   claim result.year == year
   claim if year < 1627 { result.wish.color() is not some(:plum | :sable) }
 

@@ -1,4 +1,4 @@
-import ./game { Game, call_in }
+import ./game { Game }
 import ./gardeners
 
 fn calls_of(luck: Int) -> List<Call> {

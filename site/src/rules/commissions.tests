@@ -1,9 +1,10 @@
 import json
 import ../staging { accepting, luck_for, with_purse }
 import ./collectors { Wish }
-import ./game { Game, from_save }
+import ./game { Game }
 import ./genes { Look }
 import ./market
+import ./saves { from_save }
 
 test "forfeits that fall due together share a short purse, oldest first" {
   var game = with_purse(accepting(1, [1633, 1635, 1636], until: 1637), 250)

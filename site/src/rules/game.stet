@@ -1,13 +1,13 @@
 // A whole game, and every move that can be made in it. Flowers are sold or left to seed in spring,
 // and bulbs are divided and moved in autumn.
 import json { Json }
-import random
 import unicode
 import ./beds { Plot }
 import ./bulb { Bulb }
 import ./catalog { Bloom, Catalog }
-import ./collectors { Call, CallYear }
+import ./collectors { Call, call_in }
 import ./commissions { Commission, Commissions }
+import ./dice { dice_for }
 import ./garden { Garden, Roll, Tulip }
 import ./genes { Genes, Look }
 import ./inheritance
@@ -136,15 +136,6 @@ pub fn Game.new(luck: Int) -> Game {
   game
 }
 
-// No play counts this many years or bulbs, and far larger counts would overflow.
-const greatest_count = 1_000_000_000
-
-// Returns none if the save is damaged.
-pub fn from_save(text: Str) -> Game? {
-  game = try json.try_decode<Game>(text)
-  if game.year <= greatest_count and game.garden.next_id <= greatest_count { game } else { none }
-}
-
 // It's the same garden, no earlier, and it still has every bloom, sale and commission.
 pub spec fn Game.continues(self, earlier: Game) -> Bool {
   @luck == earlier.luck
@@ -248,7 +239,7 @@ pub fn Game.sow(edit self, mother_id: Int, father_id: Int) {
 
   mother = @free_flower(mother_id).bulb
   father = @flower(father_id).bulb
-  var dice = @dice(:seeds, mother_id)
+  var dice = dice_for(@luck, @year, :seeds, bulb: mother_id)
   seeds =
     List.filled_by(nursery.seeds_per_pod, _ => genes.cross(mother.genes, father.genes, edit dice))
   @nursery.sow(Tray { mother: mother.variety, father: father.variety, sown: @year, seeds })
@@ -331,7 +322,7 @@ pub fn Game.lots(self) -> List<Lot> {
   claim result.any(lot => lot.price == 0)
     == (@garden.tulips.is_empty() and @nursery.trays.is_empty())
 
-  var dice = @dice(:pedlar)
+  var dice = dice_for(@luck, @year, :pedlar)
   var lots = pedlar.lots(edit dice)
   if @garden.tulips.is_empty() and @nursery.trays.is_empty() { lots[0].price = 0 }
   lots
@@ -365,16 +356,6 @@ pub fn Game.buy(edit self, number: Size) {
   @lots_bought.push(number)
   variety = @add_variety(:bought(lot.look()))
   _ = @garden.shelve(lot.bulb(variety))
-}
-
-// Who calls in the given year on a garden with this luck.
-pub fn call_in(luck: Int, year: Int) -> Call? {
-  claim (result is not none) == (1623 <= year <= 1636)
-  claim result is none or result?.year == year
-
-  call_year = try CallYear.of(year)
-  var dice = random.stream(luck, stream_number(:callers, 0, year))
-  collectors.call(luck, call_year, edit dice)
 }
 
 pub fn Game.caller(self) -> Call? { call_in(@luck, @year) }
@@ -618,7 +599,7 @@ pub fn Game.wait_for_spring(edit self) {
   @year += 1
   @season = :spring
   @lots_bought.clear()
-  var dice = @dice(:aphids)
+  var dice = dice_for(@luck, @year, :aphids)
   @garden.spread_sickness(List.filled_by(beds.plot_count, _ => Roll(dice.below(100))))
   @note_all(journal.newly_broken(before, @garden))
   @note_all(@first_flowerings())
@@ -710,24 +691,4 @@ fn Game.note_all(edit self, events: [Event]) {
   proved require every event in events { 0 <= event.variety() < @varieties.size }
 
   @journal += events.map(event => Entry { year: @year, season: @season, event })
-}
-
-// Each kind of luck has its own dice for each year, so one doesn't disturb another. Its dice go by
-// its place in this list, so a new kind goes at the end.
-type Chance = aphids | seeds | pedlar | callers
-
-fn Game.dice(self, chance: Chance, bulb: Int = 0) -> random.Rng {
-  random.stream(@luck, stream_number(chance, bulb, @year))
-}
-
-fn stream_number(chance: Chance, bulb: Int, year: Int) -> Int {
-  (bulb * 10_000 + year) * 10 + Int(chance)
-}
-
-data Throw { chance: Chance, bulb: u32, year: i32 }
-
-// Within ten thousand years, no two kinds of luck, mothers or years are given the same dice.
-pub proof fn dice_are_separate(a: Throw, b: Throw) {
-  require a != b and (Int(a.year) - b.year).abs() < 10_000
-  claim stream_number(a.chance, a.bulb, a.year) != stream_number(b.chance, b.bulb, b.year)
 }

@@ -5,6 +5,7 @@ import ../staging {
 import ./ambitions { Ambition }
 import ./beds { Bed, Plot }
 import ./refusal { Refusal }
+import ./saves { from_save }
 
 test "the game opens in flower, with each bloom already painted" {
   game = Game(1)
