@@ -102,6 +102,17 @@ pub spec fn differs_only_in(later: Garden, earlier: Garden, ids: [Int]) -> Bool 
   }
 }
 
+// The tulips are as they were, but for new ones that are clean.
+pub spec fn has_only_gained_clean(later: Garden, earlier: Garden) -> Bool {
+  every id: Int {
+    if id < earlier.next_id {
+      later.tulips.get(id) == earlier.tulips.get(id)
+    } else {
+      later.tulips.get(id)?.bulb.is_sick() != true
+    }
+  }
+}
+
 // The tulip is on the shelf, or three or more plots from every sick one.
 pub spec fn Garden.is_out_of_reach(self, tulip: Tulip) -> Bool {
   every _, other in @tulips {
@@ -245,7 +256,6 @@ pub proof fn distance_is_safe(garden: Garden, tulip: Tulip, rolls: [Roll]) {
 
 // Gives each bulb its year's growth, and clears away those that have withered.
 pub fn Garden.lift(edit self) {
-  claim every id, was in old @tulips { @tulips.get(id)?.bulb == was.bulb.after_year(was.keeping()) }
   claim every id, was in old @tulips { @tulips.get(id) == was.lifted() }
   claim every id, _ in @tulips { (old @tulips).has(id) }
 

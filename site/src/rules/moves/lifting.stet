@@ -39,33 +39,39 @@ pub fn Game.lift(edit self) {
   claim every id, _ in @garden.tulips { (old @garden).tulips.has(id) or id >= old @garden.next_id }
 
   @check_spring()
-  before = copy @garden
+  @forfeit_and_turn_to_autumn()
+  if @year == last_year { @fortune = @purse() }
+  @grow_bulbs()
+  seedlings = @nursery.take_ready(@year + 1).flat_map(tray => tray.seedlings())
+  prove seedlings == ripe
+  @shelve_seedlings(seedlings)
+}
+
+// These are one step, since a commission that's due is open in spring and closed in autumn.
+fn Game.forfeit_and_turn_to_autumn(edit self) {
   purse = @purse()
   @spent += @commissions.close_due(@year, purse)
   @season = :autumn
-  if @year == last_year { @fortune = @purse() }
+}
+
+fn Game.grow_bulbs(edit self) {
+  before = copy @garden
   @garden.lift()
   @note_all(journal.withered(before, @garden))
-  seedlings = @nursery.take_ready(@year + 1).flat_map(tray => tray.seedlings())
-  prove seedlings == ripe
+}
 
-  // Their parents were known varieties when they were sown.
-  prove every (origin, _) in seedlings { origin.has_parents_among(@varieties.size) }
+fn Game.shelve_seedlings(edit self, seedlings: [(Origin, Genes)]) {
+  proved require every (origin, _) in seedlings { origin.has_parents_among(@varieties.size) }
+  claim @garden.next_id == old @garden.next_id + seedlings.size
+  claim @has_shelved(seedlings, old @garden.next_id, old @varieties.size)
+  claim garden.has_only_gained_clean(@garden, old @garden)
+
   for at, (origin, seed) in seedlings {
     // The seedlings so far are on the shelf, each with the next id and the next variety.
-    invariant @garden.next_id == before.next_id + at and @varieties.size == old @varieties.size + at
-    invariant @has_shelved(seedlings[..at], before.next_id, old @varieties.size)
-    invariant every id, _ in @garden.tulips { before.tulips.has(id) or id >= before.next_id }
-
-    // The prover can find this for itself, but slowly.
-    invariant every known in @varieties { known.origin.has_parents_among(@varieties.size) }
-
-    // Shelving a seedling leaves the older bulbs alone, and adds only a clean one.
-    invariant garden.keeps_lineage(@garden, before) and @garden.next_id >= before.next_id
-    invariant every id, was in before.tulips { @garden.tulips.get(id) == was.lifted() }
-    invariant every id, tulip in @garden.tulips {
-      before.tulips.has(id) or not tulip.bulb.is_sick()
-    }
+    invariant @garden.next_id == old @garden.next_id + at
+      and @varieties.size == old @varieties.size + at
+    invariant @has_shelved(seedlings[..at], old @garden.next_id, old @varieties.size)
+    invariant garden.has_only_gained_clean(@garden, old @garden)
 
     variety = @add_variety(origin)
     _ = @garden.shelve(Bulb.from_seed(variety, seed))

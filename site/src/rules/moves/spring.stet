@@ -63,7 +63,9 @@ pub fn Game.deliver(edit self, id: Int, call: Call) -> Guilders {
     }
   }
 
-  // A collector never pays less than the market would have.
+  // A collector never pays less than the market would have. That follows from today's rates, but
+  // the claim above would change along with them, and this one would still hold the new rates to
+  // it.
   claim if succeeds and (old @garden).tulips.get(id) is some(tulip) {
     result > (old @ledger).offer(tulip.bulb.look())
   }
