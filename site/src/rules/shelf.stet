@@ -1,6 +1,7 @@
 // What will become of the bulbs that are left on the shelf in autumn.
 import ./game { Game }
 import ./garden { Garden, Tulip }
+import ./what_if { after_lifting, after_winter }
 
 // Those that will wither at the next lifting.
 pub fn doomed(garden: Garden) -> Map<Int, Tulip> {
@@ -27,17 +28,4 @@ pub proof fn just_the_doomed_wither(autumn: Game, spring: Game, lifted: Game, id
     prove spring.garden.tulips.get(id) == was
     prove lifted.garden.tulips.get(id) == was.lifted()
   }
-}
-
-// These let the claim above make the game's own moves. Each gives none if its move is refused.
-fn after_winter(before: Game) -> Game? {
-  var game = copy before
-  game.wait_for_spring() catch _ { return none }
-  game
-}
-
-fn after_lifting(before: Game) -> Game? {
-  var game = copy before
-  game.lift() catch _ { return none }
-  game
 }

@@ -8,6 +8,7 @@ import ./game { Game }
 import ./garden { Tulip }
 import ./genes { Look }
 import ./market { Guilders }
+import ./what_if { after_buying, after_planting, after_winter, payment }
 
 pub type Mark = wanted | wanted_if_broken
 
@@ -125,28 +126,4 @@ pub proof fn lots_keep_their_marks(autumn: Game, number: Size, later: Game) {
     prove later.varieties[bought.bulb.variety].origin == :bought(lot.look())
     prove not later.catalog.blooms.any(bloom => bloom.variety == bought.bulb.variety)
   }
-}
-
-// These let the claims above make the game's own moves. Each gives none if its move is refused.
-fn after_planting(before: Game, id: Int, plot: Plot) -> Game? {
-  var game = copy before
-  game.move(id, plot) catch _ { return none }
-  game
-}
-
-fn after_winter(before: Game) -> Game? {
-  var game = copy before
-  game.wait_for_spring() catch _ { return none }
-  game
-}
-
-fn after_buying(before: Game, number: Size) -> Game? {
-  var game = copy before
-  game.buy(number) catch _ { return none }
-  game
-}
-
-fn payment(before: Game, id: Int, call: Call) -> Guilders? {
-  var game = copy before
-  game.deliver(id, call) catch _ { return none }
 }
