@@ -147,15 +147,16 @@ fn health(bulb: Bulb) -> Text {
   }
 }
 
-// What a clean tulip would fetch if it sickened. Its streak is a secret until one of its variety
-// has.
+// What a clean tulip would fetch if it sickened. Its streak is a secret until it's been seen.
 fn promise(bulb: Bulb) -> Text {
-  (broken, ledger) = (bulb.genes.look(true), play.current.ledger)
-  if play.current.catalog.has_plate(bulb.variety, broken) {
-    return "{words.money(ledger.offer(broken))}, {bulb.genes.streak.name}."
+  ledger = play.current.ledger
+  var broken = copy bulb
+  broken.infect()
+  if play.current.known_look(broken) is some(look) and look.streak is some(streak) {
+    return "{words.money(ledger.offer(look))}, {streak.name}."
   }
 
-  offers = Streak.all.map(streak => ledger.offer(Look { ..broken, streak })).sorted()
+  offers = Streak.all.map(streak => ledger.offer(Look { ..bulb.look(), streak })).sorted()
   "{words.money(offers[0])} to {words.money(offers[offers.size - 1])}, by how it breaks."
 }
 
