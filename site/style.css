@@ -75,8 +75,6 @@ main { max-width: 90rem; margin-inline: auto; padding: 0.8rem 1rem }
 }
 
 [role=tabpanel] { margin: 0; padding: 0 }
-.page-heading { display: flex; flex-wrap: wrap; gap: 0.6rem; align-items: center; justify-content: space-between; margin-block: 0.4rem 1rem }
-.page-heading h2 { font-size: 1.9rem; font-style: italic; font-weight: 400 }
 
 .panel { padding: 0.4rem 0.8rem 0.6rem; border: 1px solid var(--rule); border-radius: var(--radius); background: var(--paper) }
 .panel > h2 { margin-bottom: 0.3rem; font-size: 1rem; font-variant: small-caps; letter-spacing: 0.04em }

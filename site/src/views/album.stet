@@ -4,6 +4,7 @@ import ../paint/tulip as tulip_paint
 import ../play
 import ../rules/catalog { Bloom, Plate }
 import ../words
+import ./heading
 
 table Showing | label: Str {
   every_plate | "All"
@@ -49,21 +50,17 @@ pub view Album() {
   live plates = play.current.catalog.plates()
   live shown = @plates.filter(plate => @showing.includes(plate))
 
-  <header class="page-heading">
-    <hgroup>
-      <h2>"The Tulip Book"</h2>
-      <p id="tally" class="aside">
-        "{play.current.catalog.blooms.size} blooms on {@plates.size} plates, each painted from life."
-      </p>
-    </hgroup>
-    <div class="segmented" role="group" aria-label="Plates to show">
-      for choice in Showing.all {
-        <button aria-pressed={@showing == choice} on.click={@showing = choice}>
-          {choice.label}
-        </button>
-      }
-    </div>
-  </header>
+  <heading.Heading
+    title="The Tulip Book"
+    switches_label="Plates to show"
+    choices={Showing.all}
+    chosen={edit @showing}
+  >
+    view label(choice) { {choice.label} }
+    <p id="tally" class="aside">
+      "{play.current.catalog.blooms.size} blooms on {@plates.size} plates, each painted from life."
+    </p>
+  </heading.Heading>
   if @shown.is_empty() {
     <p class="aside">"None of your tulips has been lost yet."</p>
   }

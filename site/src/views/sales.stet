@@ -5,6 +5,7 @@ import ../paint/tulip as tulip_paint
 import ../play
 import ../rules/game { Game }
 import ../words
+import ./heading
 import ./records
 
 data Row {
@@ -41,22 +42,18 @@ pub view Sales() {
   var showing = Showing.sales
   live ledger = play.current.ledger
 
-  <header class="page-heading">
-    <hgroup>
-      <h2>"The Ledger"</h2>
-      <p id="takings" class="aside">
-        "{@ledger.sales.size.with_noun("flower", "flowers")} sold for {words.money(@ledger.takings())}. "
-        "Buyers go by looks alone, and never forget what they've already bought."
-      </p>
-    </hgroup>
-    <div class="segmented" role="group" aria-label="Records to show">
-      for choice in Showing.all {
-        <button aria-pressed={@showing == choice} on.click={@showing = choice}>
-          {choice.label}
-        </button>
-      }
-    </div>
-  </header>
+  <heading.Heading
+    title="The Ledger"
+    switches_label="Records to show"
+    choices={Showing.all}
+    chosen={edit @showing}
+  >
+    view label(choice) { {choice.label} }
+    <p id="takings" class="aside">
+      "{@ledger.sales.size.with_noun("flower", "flowers")} sold for {words.money(@ledger.takings())}. "
+      "Buyers go by looks alone, and never forget what they've already bought."
+    </p>
+  </heading.Heading>
   <div class="panel book">
     match @showing {
       :sales => <SalesTable/>
