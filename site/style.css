@@ -80,6 +80,15 @@ main { max-width: 90rem; margin-inline: auto; padding: 0.8rem 1rem }
 .panel > h2 { margin-bottom: 0.3rem; font-size: 1rem; font-variant: small-caps; letter-spacing: 0.04em }
 .aside { color: var(--faded-ink); font-size: 0.92rem; font-style: italic }
 
+/* The words beside an icon. Where there's no room, `--hide-words: ;` leaves them to screen readers.
+   Anywhere else that variable has no value, which turns these lines off. */
+.words {
+  position: var(--hide-words) absolute;
+  clip-path: var(--hide-words) inset(50%);
+  width: var(--hide-words) 1px;
+  overflow: var(--hide-words) hidden;
+}
+
 @media (width < 960px) {
   main { padding: 0.5rem }
   .garden { grid-template-columns: minmax(0, 1fr) }
@@ -99,6 +108,6 @@ main { max-width: 90rem; margin-inline: auto; padding: 0.8rem 1rem }
   .masthead h1 { order: -2; font-size: 1.35rem }
   .purse { order: -2; white-space: nowrap }
   .masthead [role=tablist] { flex: 1 1 0; gap: 0 clamp(0.6rem, 10vw - 1.2rem, 1.25rem); min-width: max-content }
-  .masthead .words { position: absolute; clip-path: inset(50%); width: 1px; overflow: hidden }
+  .masthead .words { --hide-words: ; }
   .toasts { --toasts-inset: 0.3rem auto auto 0.3rem; width: 15rem }
 }

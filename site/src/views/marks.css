@@ -18,11 +18,11 @@
 /* In a plot it sits above the tag. A narrow plot has no room for the word "wanted". */
 :global(.plot) .wanted { position: absolute; bottom: 1.65rem }
 @media (width < 1200px) {
-  :global(.plot) .if-broken .words { position: absolute; clip-path: inset(50%); width: 1px; overflow: hidden }
+  :global(.plot) .if-broken .words { --hide-words: ; }
 }
 @media (width < 640px) {
   :global(.plot) .wanted { bottom: 2rem; gap: 0; padding: 0.2em; font-size: 0.68rem }
-  :global(.plot) .words { position: absolute; clip-path: inset(50%); width: 1px; overflow: hidden }
+  :global(.plot) .words { --hide-words: ; }
   :global(.plot) .if-broken { font-size: 0.62rem }
 }
 @media (width < 390px) {

@@ -157,6 +157,19 @@ test "the help shows both marks, and says which bulbs have none" {
   }
 }
 
+// A word that's left to screen readers has a box one pixel wide.
+test "a mark's word and the masthead's are hidden only in a window that has no room for them" {
+  set_time_limit(120s)
+  tab = open_game(lifted(holding(flamed_crimson)))
+  for width in [639, 640, 1199, 1200] {
+    tab.resize(width, 800)
+    for (place, least_width) in [(".masthead", 640), ("#plot-0", 640), ("#plot-5", 1200)] {
+      words = tab.bounding_boxes(css("{place} .words"))
+      expect not words.is_empty() and words.all(it => (it.width > 1.0) == (width >= least_width))
+    }
+  }
+}
+
 test "at any width, each mark stays in its plot, covers no weight or risk, and has its own shape" {
   set_time_limit(120s)
   var game = lifted(holding(flamed_crimson))
