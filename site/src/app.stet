@@ -15,7 +15,7 @@ import ./views/commissions
 import ./views/daybook
 import ./views/ending
 import ./views/help
-import ./views/sales
+import ./views/ledger
 import ./views/seeds
 import ./words
 
@@ -70,7 +70,7 @@ view Page() {
         match @room {
           :garden => <Garden/>
           :catalog => <album.Album/>
-          :ledger => <sales.Sales/>
+          :ledger => <ledger.Ledger/>
         }
       </tabs.Panel>
     </main>

@@ -5,7 +5,7 @@ import ../staging { accepting, luck_for }
 
 with test_tabs
 
-fn open_records(game: Game) -> BrowserTab {
+fn open_commissions(game: Game) -> BrowserTab {
   tab = open_game(game)
   tab.click("Ledger")
   tab.click("Commissions")
@@ -20,7 +20,7 @@ fn one_of_each() -> Game {
 }
 
 test "the ledger has every commission that was accepted, newest first, and how it ended" {
-  tab = open_records(one_of_each())
+  tab = open_commissions(one_of_each())
   expect tab.texts(css("tbody tr:has(.caller)")) == [
     "1626 Canon Schade A marbled scarlet of any form 1630 Still open",
     "1624 Madam Olycan A plain violet with cupped petals 1628 Delivered van der Eyck in 1627, for ƒ240",
@@ -33,5 +33,5 @@ test "the ledger has every commission that was accepted, newest first, and how i
 }
 
 test "the ledger says so if no commission was accepted" {
-  expect open_records(Game(1)).is_visible("You haven't accepted a commission.")
+  expect open_commissions(Game(1)).is_visible("You haven't accepted a commission.")
 }

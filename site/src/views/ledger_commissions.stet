@@ -1,4 +1,4 @@
-// The ledger's other page: every commission that's been accepted, and how it ended.
+// The ledger's table of commissions: every one that's been accepted, and how it ended.
 import fields
 import extra/data_table
 import ../play

@@ -1,12 +1,10 @@
-// The ledger: every sale, and what has become of each price since.
+// The ledger's table of sales: every sale, and what has become of each price since.
 import fields
 import extra/data_table
 import ../paint/tulip as tulip_paint
 import ../play
 import ../rules/game { Game }
 import ../words
-import ./heading
-import ./records
 
 data Row {
   bulb: Int,
@@ -33,36 +31,7 @@ fn rows(game: Game) -> List<Row> {
   })
 }
 
-table Showing | label: Str {
-  sales       | "Sales"
-  commissions | "Commissions"
-}
-
-pub view Sales() {
-  var showing = Showing.sales
-  live ledger = play.current.ledger
-
-  <heading.Heading
-    title="The Ledger"
-    switches_label="Records to show"
-    choices={Showing.all}
-    chosen={edit @showing}
-  >
-    view label(choice) { {choice.label} }
-    <p id="takings" class="aside">
-      "{@ledger.sales.size.with_noun("flower", "flowers")} sold for {words.money(@ledger.takings())}. "
-      "Buyers go by looks alone, and never forget what they've already bought."
-    </p>
-  </heading.Heading>
-  <div class="panel book">
-    match @showing {
-      :sales => <SalesTable/>
-      :commissions => <records.Table/>
-    }
-  </div>
-}
-
-view SalesTable() {
+pub view Table() {
   live columns = [
     data_table.column("year", "Year", width: 90),
     data_table.column("tulip", "Tulip", width: 290),
