@@ -58,7 +58,8 @@ test "a flower can be delivered in the due spring, and not in the next" {
   expect late.deliver(3, call) fails Refusal.not_held
 }
 
-// A plain account of the ticket's rules, which whole games are checked against.
+// A plain model of README.md's rules for commissions, which whole games are checked against. It's
+// meant to stand apart from the code that it checks.
 data Account { purse: Int = 60, held: List<Call> = [], sold: List<Look> = [], ended: Int = 0 }
 
 fn suits(wish: Wish, look: Look) -> Bool {

@@ -58,16 +58,16 @@ pub fn Look.is_broken(self) -> Bool { @streak is not none }
 
 // A seed takes each trait from one parent or the other. One seed in five is a sport, whose color is
 // a shade deeper.
-pub fn cross(mother: Genes, father: Genes, edit luck: random.Rng) -> Genes {
+pub fn cross(mother: Genes, father: Genes, edit dice: random.Rng) -> Genes {
   claim is_cross_of(result, mother, father)
 
-  color = either(mother.color, father.color, edit luck)
+  color = either(mother.color, father.color, edit dice)
   Genes {
-    color: if luck.below(5) == 0 { color.deeper } else { color },
-    ground: either(mother.ground, father.ground, edit luck),
-    form: either(mother.form, father.form, edit luck),
-    streak: either(mother.streak, father.streak, edit luck),
-    vigor: either(mother.vigor, father.vigor, edit luck),
+    color: if dice.below(5) == 0 { color.deeper } else { color },
+    ground: either(mother.ground, father.ground, edit dice),
+    form: either(mother.form, father.form, edit dice),
+    streak: either(mother.streak, father.streak, edit dice),
+    vigor: either(mother.vigor, father.vigor, edit dice),
   }
 }
 
@@ -79,6 +79,6 @@ pub spec fn is_cross_of(seed: Genes, mother: Genes, father: Genes) -> Bool {
     and (seed.vigor == mother.vigor or seed.vigor == father.vigor)
 }
 
-fn either<T: Copy>(first: T, second: T, edit luck: random.Rng) -> T {
-  if luck.below(2) == 0 { first } else { second }
+fn either<T: Copy>(first: T, second: T, edit dice: random.Rng) -> T {
+  if dice.below(2) == 0 { first } else { second }
 }

@@ -17,8 +17,8 @@ const rare = Genes {
 }
 
 fn thousand_seeds(mother: Genes, father: Genes) -> List<Genes> {
-  var luck = random.new(1)
-  List.filled_by(1000, _ => cross(mother, father, edit luck))
+  var dice = random.new(1)
+  List.filled_by(1000, _ => cross(mother, father, edit dice))
 }
 
 test "each trait comes from either parent about as often, and apart from the others" {

@@ -4,6 +4,8 @@ import json { Json }
 import ./collectors { Call }
 import ./genes { Look }
 
+// What the dearest flower is worth: a flamed sable parrot on white, at ƒ45 × 22 × 2.2 × 1.4,
+// rounded down. A save with a dearer sale at market is refused.
 const greatest_price = 3049
 
 pub type Guilders = Int where it >= 0

@@ -21,8 +21,8 @@
 .beam { position: relative; height: 0.55rem; border: 1px solid var(--faded-ink); background: var(--desk) }
 .load { height: 100%; background: var(--leaf) }
 .load.sick { background: var(--madder) }
-.mark { position: absolute; top: -4px; padding: 12px 3px 0; border-left: 1px solid var(--ink); color: var(--faded-ink); font-size: 0.75rem; line-height: 1.2 }
-.mark:first-of-type { border-right: 1px solid var(--ink); border-left: 0; translate: -100% }
+.tick { position: absolute; top: -4px; padding: 12px 3px 0; border-left: 1px solid var(--ink); color: var(--faded-ink); font-size: 0.75rem; line-height: 1.2 }
+.tick:first-of-type { border-right: 1px solid var(--ink); border-left: 0; translate: -100% }
 
 dl { display: grid; grid-template-columns: 4.3rem 1fr; gap: 0.3rem 0.5rem; font-size: 0.95rem; line-height: 1.3 }
 dt { color: var(--faded-ink); font-variant: small-caps }

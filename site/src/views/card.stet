@@ -113,14 +113,14 @@ view Scale(bulb: Bulb) {
         class.sick={bulb.is_sick()}
         style.width="{percent_of_scale(bulb.weight)}%"
       ></div>
-      for (weight, label) in marks key weight {
-        <span class="mark" style.left="{percent_of_scale(weight)}%">"{label} {weight}"</span>
+      for (weight, label) in ticks key weight {
+        <span class="tick" style.left="{percent_of_scale(weight)}%">"{label} {weight}"</span>
       }
     </div>
   </div>
 }
 
-const marks: List<(Int, Text)> = [
+const ticks: List<(Int, Text)> = [
   (bulb.flowering_weight, "flowers"),
   (bulb.dividing_weight, "divides"),
 ]

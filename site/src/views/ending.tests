@@ -64,7 +64,8 @@ fn reckoning_of(game: Game, width: Int = 320, height: Int = 568) -> BrowserTab {
 
 // A title of two words needs a third line only if a word has been split.
 fn has_split_title(tab: BrowserTab) -> Bool {
-  line_height = 22.4
+  // In album.css a title is 1.12rem of 16px, and its plate has a line-height of 1.25.
+  line_height = 1.12 * 16.0 * 1.25
   tab.bounding_boxes(css(".finest .title")).any(title => title.height > 2.5 * line_height)
 }
 
