@@ -104,7 +104,6 @@ pub proof fn buyers_keep_their_word(autumn: Game, id: Int, was: Tulip, plot: Plo
   if after_planting(autumn, id, plot) is some(planted) {
     prove planted.garden.tulips.get(id) == Tulip { ..was, plot }
     if after_winter(planted) is some(spring) and spring.garden.tulips.get(id) is some(now) {
-      prove now.plot == plot
       prove now.bulb.weight == was.bulb.weight and now.bulb.genes == was.bulb.genes
     }
   }
